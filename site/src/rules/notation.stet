@@ -1,0 +1,87 @@
+// Reads and writes possessions as a coach types them, such as "4 8 10 8 9 shot".
+import ./possession { Ending, Possession, Shirt }
+
+pub type Mistake =
+  | no_players
+  | no_ending
+  | not_a_shirt(Text)
+  | unknown_word(Text)
+  | passed_to_self(Shirt)
+  | after_ending(Text)
+
+pub table Mistake.advice(self) -> Text {
+  :no_players            => "Start with the shirt numbers, as in 4 8 10 shot."
+  :no_ending             => "Say how it ended: shot, goal or loss."
+  :not_a_shirt(word)     => "Shirts go up to 99. Is a space missing in {word}?"
+  :unknown_word(word)    => "“{word}” isn’t a shirt number, or shot, goal or loss."
+  :passed_to_self(shirt) => "{shirt} can’t pass to {shirt}. Type a dribble as one touch."
+  :after_ending(word)    => "The possession ended before “{word}”. Enter the next one separately."
+}
+
+table ending_named(word: Str) -> Ending? {
+  "shot" or "s"                  => :shot
+  "goal" or "g"                  => :goal
+  "loss" or "lost" or "l" or "x" => :loss
+  else                           => none
+}
+
+fn is_separator(character: Char) -> Bool {
+  character.is_space() or character is ',' | '.' | '-' | '–' | '—' | '>' | '→' | '\u{a0}'
+}
+
+// A word also ends where its digits do, so that "9s" reads as "9 s".
+fn words_of(line: Str) -> List<Text> {
+  var spaced = "", was_digit = false
+  for character in line.chars {
+    if character.is_digit() != was_digit { spaced.push(' ') }
+    spaced.push_char(if is_separator(character) { ' ' } else { character })
+    was_digit = character.is_digit()
+  }
+
+  spaced.words().list().map(word => Text(word))
+}
+
+fn shirt_named(word: Str) -> Shirt? {
+  if word.size > 2 { return none }
+  Shirt.of(try word.to_int())
+}
+
+pub fn parse(line: Str) -> Possession fails Mistake {
+  var shirts = List<Shirt>(), ending: Ending? = none
+  for word in words_of(line) {
+    if ending is not none { fail Mistake.after_ending(word) }
+    if word[0].is_digit() {
+      shirt = shirt_named(word) else fail Mistake.not_a_shirt(word)
+      if shirts.last() == shirt { fail Mistake.passed_to_self(shirt) }
+      shirts.push(shirt)
+    } else {
+      ending = ending_named(word.lower_ascii()) else fail Mistake.unknown_word(word)
+    }
+  }
+
+  if shirts.is_empty() { fail Mistake.no_players }
+  Possession { shirts, ending: ending else fail Mistake.no_ending }
+}
+
+pub fn write(possession: Possession) -> Text {
+  "{write_shirts(possession.shirts, " ")} {possession.ending.name}"
+}
+
+pub fn write_shirts(shirts: [Shirt], separator: Str) -> Text {
+  shirts.map(shirt => "{shirt}").join(separator)
+}
+
+pub data BadLine { number: Int, mistake: Mistake }
+
+// Reads one possession from each line that isn't blank.
+pub fn parse_lines(text: Str) -> List<Possession> fails BadLine {
+  var possessions = List<Possession>()
+  for index, line in text.lines() {
+    if line.is_blank() { continue }
+    possessions.push(parse(line) catch mistake { fail BadLine { number: index + 1, mistake } })
+  }
+
+  possessions
+}
+
+pub fn write_lines(possessions: [Possession]) -> Text { possessions.map(write).join("\n") }

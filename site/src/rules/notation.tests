@@ -1,0 +1,31 @@
+import ./helpers { Play, possessions_from }
+
+test "a possession can be typed in several ways" {
+  line = each("4 8 10 shot", "4-8-10 S", " 4, 8, 10s ", "04>8 → 10 Shot.", "4\u{a0}8.10\tSHOT")
+  expect parse(line) == Possession { shirts: [4, 8, 10], ending: :shot }
+}
+
+expect parse("9 g") == Possession { shirts: [9], ending: :goal }
+expect parse("0 99 x") == Possession { shirts: [0, 99], ending: :loss }
+expect parse("7 lost").ending == :loss
+
+expect parse("") fails Mistake.no_players
+expect parse("shot") fails Mistake.no_players
+expect parse("4 8") fails Mistake.no_ending
+expect parse("4 810 shot") fails Mistake.not_a_shirt("810")
+expect parse("99999999999999999999 x") fails Mistake.not_a_shirt(_)
+expect parse("4 8 08 shot") fails Mistake.passed_to_self(8)
+expect parse("4 Zoë shot") fails Mistake.unknown_word("Zoë")
+expect parse("4 8 loss 8 4 shot") fails Mistake.after_ending("8")
+
+expect parse_lines("4 8 s\r\n\r\n8 4 x\r\n").size == 2
+expect parse_lines("4 8 s\n\n8 4") fails BadLine { number: 3, mistake: :no_ending }
+
+test "what's written reads back the same" (plays: List<Play>) {
+  possessions = possessions_from(plays)
+  expect parse_lines(write_lines(possessions)) == possessions
+}
+
+test "any text is either read or refused with advice" (line: Text) {
+  _ = parse(line) catch mistake { expect not mistake.advice().is_empty() }
+}
