@@ -6,7 +6,13 @@ const fewest_touches = 3
 const most_touches = 5
 
 // `possession` is a position in the match, and `start` is a position in that possession's shirts.
-pub data Combination { possession: Int, start: Int, shirts: List<Shirt>, ending: Ending }
+pub data Combination {
+  possession: Int,
+  start: Int,
+  shirts: List<Shirt>,
+  passes_after: Int,
+  ending: Ending,
+}
 
 pub fn Combination.shape(self) -> Shape { shape_of(@shirts) }
 
@@ -18,6 +24,7 @@ spec fn is_part_of(found: Combination, whole: Possession) -> Bool {
   0 <= found.start
     and end <= whole.shirts.size
     and found.shirts == whole.shirts[found.start..end]
+    and found.passes_after == whole.shirts.size - end
     and found.ending == whole.ending
 }
 
@@ -55,8 +62,13 @@ pub fn find_all(possessions: [Possession]) -> List<Combination> {
   for index, whole in possessions {
     for start in 0..whole.shirts.size {
       for touches in fewest_touches..=min(most_touches, whole.shirts.size - start) {
-        shirts = whole.shirts[start..start + touches]
-        combinations.push(Combination { possession: index, start, shirts, ending: whole.ending })
+        combinations.push(Combination {
+          possession: index,
+          start,
+          shirts: whole.shirts[start..start + touches],
+          passes_after: whole.shirts.size - start - touches,
+          ending: whole.ending,
+        })
       }
     }
   }
