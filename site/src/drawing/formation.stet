@@ -1,0 +1,70 @@
+// Where each player stands. The team attacks up the page.
+import ../rules/possession { Shirt }
+import ./geometry { Arc, Point }
+
+pub const pitch_width = 680.0
+pub const pitch_height = 860.0
+
+pub type Formation { pub readonly spots: Map<Shirt, Point> }
+
+// Places players in the order that they appear, so that a new possession never moves anyone.
+pub fn Formation.new(shirts: [Shirt]) -> Formation {
+  var spots = Map<Shirt, Point>(), spares_taken = 0
+  for shirt in Set.of(shirts) {
+    spots[shirt] = usual_spot(shirt) else spare_spot(spares_taken)
+    if usual_spot(shirt) is none { spares_taken += 1 }
+  }
+
+  Formation { spots }
+}
+
+pub fn Formation.spot(self, shirt: Shirt) -> Point {
+  @spots.get(shirt) else panic("this shirt isn't on the pitch")
+}
+
+pub fn Formation.arc(self, from: Shirt, to: Shirt) -> Arc {
+  Arc { from: @spot(from), to: @spot(to) }
+}
+
+// The traditional numbering of a 4-3-3.
+table usual_spot(shirt: Shirt) -> Point? {
+  1    => Point(340.0, 780.0)
+  2    => Point(585.0, 580.0)
+  3    => Point(95.0, 580.0)
+  4    => Point(445.0, 665.0)
+  5    => Point(235.0, 665.0)
+  6    => Point(340.0, 525.0)
+  7    => Point(580.0, 225.0)
+  8    => Point(460.0, 385.0)
+  9    => Point(340.0, 170.0)
+  10   => Point(225.0, 365.0)
+  11   => Point(100.0, 225.0)
+  else => none
+}
+
+const gaps: List<Point> = [
+  Point(595.0, 410.0), Point(85.0, 410.0), Point(340.0, 295.0), Point(480.0, 115.0),
+  Point(200.0, 115.0), Point(570.0, 740.0), Point(110.0, 740.0), Point(475.0, 530.0),
+  Point(205.0, 520.0), Point(455.0, 250.0), Point(225.0, 240.0), Point(340.0, 660.0),
+  Point(340.0, 415.0), Point(595.0, 100.0), Point(85.0, 100.0),
+]
+
+// Other numbers fill the gaps. Past those, steps of irrational length scatter them evenly.
+fn spare_spot(index: Int) -> Point {
+  gaps.get(index) else {
+    (across, down) = (F64(index) * 0.754_877_7, F64(index) * 0.569_840_3)
+    Point(60.0 + 560.0 * (across - across.floor()), 70.0 + 720.0 * (down - down.floor()))
+  }
+}
+
+test "a hundred players each get their own spot on the pitch" {
+  spots = Formation(List.filled_by(100, shirt => Shirt(shirt))).spots.values()
+  expect Set.of(spots.map(spot => spot.svg())).size == 100
+  expect spots.all(spot => 0.0 < spot.x < pitch_width and 0.0 < spot.y < pitch_height)
+}
+
+test "newcomers move nobody" (early: List<Shirt>, late: List<Shirt>) {
+  for shirt in early {
+    expect Formation(early + late).spot(shirt) == Formation(early).spot(shirt)
+  }
+}

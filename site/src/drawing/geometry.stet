@@ -1,0 +1,40 @@
+// Points, and the arcs that passes are drawn along. As in SVG, y grows downward.
+
+pub data Point { x: F64, y: F64 }
+
+pub fn Point.new(x: F64, y: F64) -> Point { Point { x, y } }
+
+// The point that's `part` of the way to `goal`.
+pub fn Point.toward(self, goal: Point, part: F64) -> Point {
+  Point(@x + (goal.x - @x) * part, @y + (goal.y - @y) * part)
+}
+
+pub fn Point.svg(self) -> Text { "{@x.to_fixed(1)} {@y.to_fixed(1)}" }
+
+const bend = 0.17
+
+pub data Arc { from: Point, to: Point }
+
+// Every arc bows to the passer's left, so a pass and its return never cover each other.
+fn Arc.control(self) -> Point {
+  middle = @from.toward(@to, 0.5)
+  Point(middle.x + (@to.y - @from.y) * bend, middle.y - (@to.x - @from.x) * bend)
+}
+
+pub fn Arc.at(self, part: F64) -> Point {
+  control = @control()
+  @from.toward(control, part).toward(control.toward(@to, part), part)
+}
+
+pub fn Arc.path(self) -> Text { "M{@from.svg()}Q{@control().svg()} {@to.svg()}" }
+
+// The direction of the pass at its middle, in degrees.
+pub fn Arc.heading(self) -> F64 { (@to.y - @from.y).atan2(@to.x - @from.x).to_degrees() }
+
+test "a pass and its return bow to opposite sides" {
+  (west, east) = (Point(0.0, 0.0), Point(100.0, 0.0))
+  expect Arc { from: west, to: east }.path() == "M0.0 0.0Q50.0 -17.0 100.0 0.0"
+  expect Arc { from: west, to: east }.at(0.5).svg() == "50.0 -8.5"
+  expect Arc { from: east, to: west }.at(0.5).svg() == "50.0 8.5"
+  expect Arc { from: east, to: west }.heading() == 180.0
+}

@@ -1,0 +1,31 @@
+#pitch {
+  position: relative;
+  aspect-ratio: 680 / 860;
+  border-radius: 14px;
+  background: radial-gradient(ellipse at 50% 42%, #0a2b31, #06151d 75%);
+  box-shadow: 0 0 0 1px var(--edge);
+  user-select: none;
+}
+
+svg {
+  position: absolute;
+  inset: 0;
+  width: 100%;
+  height: 100%;
+  pointer-events: none;
+  will-change: opacity;
+}
+
+.glow {
+  filter: blur(7px);
+}
+
+.stripe {
+  fill: #7fffe406;
+}
+
+.markings {
+  fill: none;
+  stroke: #9fe8e022;
+  stroke-width: 2;
+}

@@ -1,0 +1,33 @@
+// The pitch is a stack of drawings, so that what moves never makes the browser blur the glow again.
+import ../drawing/formation { pitch_height, pitch_width }
+import ./players { Players }
+import ./threads { Glow, Threads }
+
+pub view Pitch() {
+  <div id="pitch">
+    <Layer aria-hidden="true"><Markings/></Layer>
+    <Layer class="glow" aria-hidden="true"><Glow/></Layer>
+    <Layer class="web" role="img" aria-label="The passing web"><Threads/></Layer>
+    <Layer role="group" aria-label="Players"><Players/></Layer>
+  </div>
+}
+
+view Layer(children: view(), ...svg) {
+  <svg viewBox="0 0 {pitch_width} {pitch_height}" ...>children()</svg>
+}
+
+view Markings() {
+  for stripe in 0..5 {
+    <rect class="stripe" x="24" y={30 + 160 * stripe} width="632" height="80"/>
+  }
+  <g class="markings">
+    <path d="M24 30H656V830H24ZM24 430H656"/>
+    <circle cx="340" cy="430" r="72"/>
+    for turn in [0, 180] {
+      <path
+        transform="rotate({turn} 340 430)"
+        d="M175 30V155H505V30M265 30V72H415V30M300 30V14H380V30M282 155A72 72 0 0 0 398 155"
+      />
+    }
+  </g>
+}

@@ -1,0 +1,30 @@
+.halo, .line, .sparks {
+  fill: none;
+  stroke: currentColor;
+  stroke-linecap: round;
+}
+
+.halo {
+  stroke: #12b8ff;
+}
+
+.arrow {
+  fill: currentColor;
+}
+
+.sparks {
+  stroke: white;
+  stroke-width: 4;
+  stroke-dasharray: 0 1;
+}
+
+@media (prefers-reduced-motion: no-preference) {
+  .sparks {
+    animation: drift 3s linear infinite;
+  }
+}
+
+@keyframes drift {
+  from { stroke-dashoffset: 1 }
+  to { stroke-dashoffset: 0 }
+}

@@ -1,0 +1,47 @@
+// Draws each directed link as a thread, which is thicker and brighter the more it was played.
+import ../rules/web { Link }
+import ../state/matches
+
+// The floor keeps a match's first few passes from being drawn as its mightiest.
+live busiest = max(matches.links.values().max() else 0, 5)
+
+fn strength(passes: Int) -> F64 { F64(passes) / F64(@busiest) }
+
+pub view Glow() {
+  for link, passes in matches.links key (link.from, link.to) {
+    <path
+      class="halo"
+      d={matches.lineup.arc(link.from, link.to).path()}
+      stroke-width={3.0 + 14.0 * strength(passes)}
+      opacity={0.3 + 0.55 * strength(passes)}
+    />
+  }
+}
+
+pub view Threads() {
+  for link, passes in matches.links key (link.from, link.to) {
+    <Thread link={link} passes={passes}/>
+  }
+}
+
+view Thread(link: Link, passes: Int) {
+  live arc = matches.lineup.arc(link.from, link.to)
+  live weight = strength(passes)
+
+  <g
+    class="thread"
+    data-link="{link.from}>{link.to}"
+    style.color="hsl({212.0 - 40.0 * @weight} 95% {58.0 + 18.0 * @weight}%)"
+  >
+    <g opacity={0.45 + 0.5 * @weight}>
+      <path class="line" d={@arc.path()} stroke-width={1.0 + 6.0 * @weight}/>
+      <path
+        class="arrow"
+        d="M7 0L-5 5L-3 0L-5 -5Z"
+        transform="translate({@arc.at(0.5).svg()}) rotate({@arc.heading()}) scale({0.9 + @weight})"
+      />
+    </g>
+    // The dashes are one unit apart, so this length gives each pass one spark.
+    <path class="sparks" d={@arc.path()} pathLength={passes}/>
+  </g>
+}
