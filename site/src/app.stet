@@ -1,9 +1,11 @@
+import ./views/entry { Entry }
 import ./views/masthead { Masthead }
 import ./views/pitch { Pitch }
 
 view Page() {
   <main class="dark">
     <Masthead/>
+    <Entry/>
     <section class="stage" aria-label="Pitch"><Pitch/></section>
   </main>
 }

@@ -8,14 +8,16 @@ pub type Mistake =
   | unknown_word(Text)
   | passed_to_self(Shirt)
   | after_ending(Text)
+  | two_endings(typed: Ending, pressed: Ending)
 
 pub table Mistake.advice(self) -> Text {
-  :no_players            => "Start with the shirt numbers, as in 4 8 10 shot."
-  :no_ending             => "Say how it ended: shot, goal or loss."
-  :not_a_shirt(word)     => "Shirts go up to 99. Is a space missing in {word}?"
-  :unknown_word(word)    => "“{word}” isn’t a shirt number, or shot, goal or loss."
-  :passed_to_self(shirt) => "{shirt} can’t pass to {shirt}. Type a dribble as one touch."
-  :after_ending(word)    => "The possession ended before “{word}”. Enter the next one separately."
+  :no_players                  => "Start with the shirt numbers, as in 4 8 10 shot."
+  :no_ending                   => "Say how it ended: shot, goal or loss."
+  :not_a_shirt(word)           => "Shirts go up to 99. Is a space missing in {word}?"
+  :unknown_word(word)          => "“{word}” isn’t a shirt number, or shot, goal or loss."
+  :passed_to_self(shirt)       => "{shirt} can’t pass to {shirt}. Type a dribble as one touch."
+  :after_ending(word)          => "It ended before “{word}”. Enter one possession at a time."
+  :two_endings(typed, pressed) => "You typed {typed.name}, but pressed {pressed.label}. Which was it?"
 }
 
 table ending_named(word: Str) -> Ending? {
@@ -46,7 +48,8 @@ fn shirt_named(word: Str) -> Shirt? {
   Shirt.of(try word.to_int())
 }
 
-pub fn parse(line: Str) -> Possession fails Mistake {
+// `pressed` is an ending that was chosen with a button, so that the line needn't have one.
+pub fn parse(line: Str, pressed: Ending? = none) -> Possession fails Mistake {
   var shirts = List<Shirt>(), ending: Ending? = none
   for word in words_of(line) {
     if ending is not none { fail Mistake.after_ending(word) }
@@ -60,7 +63,11 @@ pub fn parse(line: Str) -> Possession fails Mistake {
   }
 
   if shirts.is_empty() { fail Mistake.no_players }
-  Possession { shirts, ending: ending else fail Mistake.no_ending }
+  if (ending, pressed) is (some(typed), some(chosen)) and typed != chosen {
+    fail Mistake.two_endings(typed, chosen)
+  }
+
+  Possession { shirts, ending: ending else pressed else fail Mistake.no_ending }
 }
 
 pub fn write(possession: Possession) -> Text {

@@ -1,8 +1,39 @@
-// The match that's open, and what's worked out from it.
+// The saved matches, and what's worked out from the one that's open.
+import storage
+import extra/undo
 import ../drawing/formation { Formation }
-import ../rules/sample
+import ../rules/season { Change, Season }
 import ../rules/web { weave }
 
-pub live possessions = sample.possessions()
+var history = undo.History<Season>.new(max_steps: 100)
+
+// Undo mustn't erase what another tab has saved.
+live saved = storage.slot("season", Season.with_sample(), on.outside_change: @history.clear())
+
+pub live current = @saved.value.open_match()
+pub live possessions = @current.possessions
 pub live links = weave(@possessions)
 pub live lineup = Formation(@possessions.flat_map(possession => possession.shirts))
+
+pub live can_undo = @history.can_undo()
+pub live can_redo = @history.can_redo()
+
+pub fn apply(change: Change) {
+  before = @saved.change(latest => {
+    unchanged = copy latest
+    latest.apply(change)
+    unchanged
+  })
+
+  if before != @saved.value { @history.record(before) }
+}
+
+pub fn undo_change() {
+  var restored = copy @saved.value
+  if @history.undo(edit restored) { @saved.set(restored) }
+}
+
+pub fn redo_change() {
+  var restored = copy @saved.value
+  if @history.redo(edit restored) { @saved.set(restored) }
+}

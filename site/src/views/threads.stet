@@ -34,7 +34,7 @@ view Thread(link: Link, passes: Int) {
     style.color="hsl({212.0 - 40.0 * @weight} 95% {58.0 + 18.0 * @weight}%)"
   >
     <g opacity={0.45 + 0.5 * @weight}>
-      <path class="line" d={@arc.path()} stroke-width={1.0 + 6.0 * @weight}/>
+      <path class="line" d={@arc.path()} stroke-width={(1.0 + 6.0 * @weight).to_fixed(1)}/>
       <path
         class="arrow"
         d="M7 0L-5 5L-3 0L-5 -5Z"

@@ -1,0 +1,27 @@
+// Steps and questions that the page tests share.
+import json
+import test_tabs { BrowserTab, css, open_blank_tab }
+import ./rules/notation
+import ./rules/season { Match, Season }
+
+// Opens the page with one saved match, which has these lines.
+pub fn open_with(lines: Str) -> BrowserTab {
+  only = Match { id: 7, name: "Rovers", possessions: notation.parse_lines(lines) }
+  tab = open_blank_tab()
+  tab.store(:local, "season", json.encode(Season { matches: [only], open: 0, next_id: 8 }))
+  tab.visit("/")
+  tab
+}
+
+pub fn enter(tab: BrowserTab, line: Str) {
+  tab.type("Add a possession", line)
+  tab.press("enter")
+}
+
+// Possessions, passes, shots and goals.
+pub fn totals(tab: BrowserTab) -> Text { tab.texts(css(".total dd")).join(" ") }
+
+// How many sparks the web draws on a link such as "4>8".
+pub fn sparks(tab: BrowserTab, link: Str) -> Text? {
+  tab.attribute(css(".thread[data-link='{link}'] .sparks"), "pathLength")
+}

@@ -1,0 +1,31 @@
+form {
+  grid-area: entry;
+  align-self: start;
+  gap: 0.625rem;
+}
+
+label {
+  font: inherit;
+}
+
+input {
+  width: 100%;
+  min-height: 2.75rem;
+  background: var(--background);
+  font-size: 1.125rem;
+  word-spacing: 0.2em;
+}
+
+.endings {
+  display: grid;
+  grid-template-columns: repeat(3, 1fr);
+  gap: 0.5rem;
+}
+
+.scoring {
+  color: var(--shot);
+}
+
+.hint {
+  min-height: 2lh;
+}

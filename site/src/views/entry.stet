@@ -1,0 +1,59 @@
+// The field where the coach types a possession.
+import ../rules/notation { Mistake }
+import ../rules/possession { Ending }
+import ../state/matches
+
+pub view Entry() {
+  var line = ""
+  var mistake: Mistake? = none
+
+  fn add(ending: Ending?) {
+    possession = notation.parse(@line, pressed: ending) catch refusal {
+      @mistake = refusal
+      return
+    }
+
+    matches.apply(:add(possession))
+    @line = ""
+    @mistake = none
+  }
+
+  // The second half of a double click would only complain that the field is empty.
+  fn press(ending: Ending, clicks: Int) {
+    if clicks < 2 { add(ending) }
+    Window.focus("entry")
+  }
+
+  <form class="panel" on.submit={add(none)}>
+    <h2><label for="entry">"Add a possession"</label></h2>
+    <input
+      id="entry"
+      placeholder="4 8 10 8 9 shot"
+      autocomplete="off"
+      autocapitalize="none"
+      spellcheck="false"
+      aria-describedby="entry-hint"
+      aria-invalid={@mistake is not none}
+      value={edit @line}
+      on.input={@mistake = none}
+    />
+    <div class="endings">
+      for ending in Ending.all {
+        <button
+          type="button"
+          class.scoring={ending.is_shot}
+          on.click={press(ending, event.click_count)}
+        >
+          {ending.label}
+        </button>
+      }
+    </div>
+    if @mistake is some(mistake) {
+      <p id="entry-hint" class="hint mistake" role="alert">{mistake.advice()}</p>
+    } else {
+      <p id="entry-hint" class="hint">
+        "Type the shirt numbers in order, then pick the ending. Or end with s, g or l, and press Enter."
+      </p>
+    }
+  </form>
+}
