@@ -40,3 +40,8 @@ h2 {
   color: var(--muted-foreground);
   font-size: 0.8125rem;
 }
+
+.mistake {
+  color: #ff9d94;
+  overflow-wrap: anywhere;
+}

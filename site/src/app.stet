@@ -1,4 +1,6 @@
+import widgets/tooltips
 import ./views/entry { Entry }
+import ./views/log { PossessionLog }
 import ./views/masthead { Masthead }
 import ./views/pitch { Pitch }
 
@@ -7,5 +9,7 @@ view Page() {
     <Masthead/>
     <Entry/>
     <section class="stage" aria-label="Pitch"><Pitch/></section>
+    <PossessionLog/>
+    <tooltips.Tooltips/>
   </main>
 }

@@ -25,3 +25,5 @@ pub fn totals(tab: BrowserTab) -> Text { tab.texts(css(".total dd")).join(" ") }
 pub fn sparks(tab: BrowserTab, link: Str) -> Text? {
   tab.attribute(css(".thread[data-link='{link}'] .sparks"), "pathLength")
 }
+
+pub fn logged(tab: BrowserTab) -> List<Text> { tab.texts(css(".log .chain")) }

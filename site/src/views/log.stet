@@ -1,0 +1,91 @@
+// Lists the match's possessions, newest first, to be corrected or removed.
+import icons
+import ../rules/notation { Mistake }
+import ../rules/possession { Possession }
+import ../state/matches
+import ./chain { Chain }
+import ./icon_button { IconButton }
+
+pub view PossessionLog() {
+  <section class="panel log" aria-label="Possessions">
+    <header>
+      <h2>"Possessions"</h2>
+      <IconButton
+        label="Undo"
+        icon={icons.undo_2}
+        disabled={not matches.can_undo}
+        on.click={matches.undo_change()}
+      />
+      <IconButton
+        label="Redo"
+        icon={icons.redo_2}
+        disabled={not matches.can_redo}
+        on.click={matches.redo_change()}
+      />
+    </header>
+    if matches.possessions.is_empty() {
+      <p class="hint">"Each one that you add is listed here."</p>
+    }
+    <ol tabindex="-1" key={matches.current.id}>
+      // With the text in the key, a half-made correction can't pass to another possession.
+      for index, possession in reverse matches.possessions key (index, notation.write(possession)) {
+        <Line index={index} possession={possession}/>
+      }
+    </ol>
+  </section>
+}
+
+view Line(index: Int, possession: Possession) {
+  var is_correcting = false
+
+  <li>
+    <span class="hint number">"{index + 1}"</span>
+    if @is_correcting {
+      <Correction index={index} possession={possession} on.close={@is_correcting = false}/>
+    } else {
+      <div class="played"><Chain possession={possession}/></div>
+      <div class="actions">
+        <IconButton
+          label="Correct possession {index + 1}"
+          icon={icons.pencil}
+          on.click={@is_correcting = true}
+        />
+        // The next line moves up under the pointer, where a double click would remove it too.
+        <IconButton
+          label="Remove possession {index + 1}"
+          icon={icons.x}
+          on.click={if event.click_count < 2 { matches.apply(:remove(index, possession)) }}
+        />
+      </div>
+    }
+  </li>
+}
+
+view Correction(index: Int, possession: Possession, on.close) {
+  var line = notation.write(possession)
+  var mistake: Mistake? = none
+
+  fn save() {
+    corrected = notation.parse(@line) catch refusal {
+      @mistake = refusal
+      return
+    }
+
+    matches.apply(:correct(index, possession, corrected))
+    on.close()
+  }
+
+  <form on.submit={save()} on.keydown.escape={on.close()}>
+    <input aria-label="Possession {index + 1}" autofocus autocomplete="off" value={edit @line}/>
+    <IconButton type="submit" label="Save possession {index + 1}" icon={icons.check}/>
+    <IconButton
+      type="button"
+      label="Leave possession {index + 1} as it was"
+      icon={icons.undo_2}
+      on.click={on.close()}
+    />
+    if @mistake is some(mistake) {
+      <p class="hint mistake" role="alert">{mistake.advice()}</p>
+    }
+  </form>
+}

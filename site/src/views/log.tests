@@ -1,0 +1,55 @@
+import test_tabs { css, open_tab, role }
+import ../helpers { enter, logged, open_with, sparks, totals }
+
+with test_tabs
+
+const three = "4 8 shot\n4 8 9 loss\n7 9 goal"
+
+test "removing a possession takes back just its passes, and can be undone and redone" {
+  tab = open_with(three)
+  tab.click("Remove possession 2")
+  expect logged(tab) == ["7 9 goal", "4 8 shot"]
+  expect sparks(tab, "4>8") == "1" and tab.count(css(".thread")) == 2
+
+  tab.click("Undo")
+  expect logged(tab) == ["7 9 goal", "4 8 9 loss", "4 8 shot"] and tab.is_disabled("Undo")
+  tab.click("Redo")
+  expect totals(tab) == "2 2 2 1"
+}
+
+test "a correction is checked, and keeps its place" {
+  tab = open_with(three)
+  tab.click("Correct possession 2")
+  expect tab.value("Possession 2") == "4 8 9 loss"
+  tab.type("Possession 2", "8 4")
+  tab.press("enter")
+  expect tab.texts(role(:alert)) == ["Say how it ended: shot, goal or loss."]
+
+  tab.type("Possession 2", "8 4 s")
+  tab.click("Save possession 2")
+  expect logged(tab) == ["7 9 goal", "8 4 shot", "4 8 shot"]
+}
+
+test "a correction that's given up changes nothing" {
+  tab = open_with(three)
+  tab.click("Correct possession 1")
+  tab.type("Possession 1", "1 2 loss")
+  if each(true, false) { tab.press("escape") } else { tab.click("Leave possession 1 as it was") }
+  expect logged(tab) == ["7 9 goal", "4 8 9 loss", "4 8 shot"]
+}
+
+test "a half-made correction never lands on the possession that takes its number" {
+  tab = open_with(three)
+  tab.click("Correct possession 2")
+  tab.type("Possession 2", "1 2 loss")
+  tab.click("Remove possession 1")
+  expect logged(tab) == ["7 9 goal", "4 8 9 loss"]
+}
+
+test "Undo can't erase what another tab added" {
+  (first, second) = (open_with(""), open_tab("/"))
+  enter(first, "4 8 loss")
+  expect not first.is_disabled("Undo")
+  enter(second, "7 9 shot")
+  expect first.is_disabled("Undo")
+}
