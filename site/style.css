@@ -9,6 +9,10 @@
   --background: #050b12;
   --card: #0b1520;
   --popover: #122130;
+  --secondary: #182a3b;
+  --muted: #182a3b;
+  --accent: #1c3246;
+  --border: #1c3042;
   --raised: #122130;
   --edge: #1c3042;
   --thread: #5fe3f0;
@@ -22,6 +26,13 @@ h1, h2, h3, p {
 
 h2 {
   font-size: 1rem;
+}
+
+h3 {
+  color: var(--loss);
+  font-size: 0.6875rem;
+  letter-spacing: 0.1em;
+  text-transform: uppercase;
 }
 
 .panel {

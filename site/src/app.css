@@ -9,6 +9,15 @@ main {
 
 .stage {
   grid-area: stage;
+  display: flex;
+  flex-direction: column;
+  gap: 0.75rem;
+}
+
+.findings {
+  grid-area: findings;
+  overflow-y: auto;
+  scrollbar-width: thin;
 }
 
 @media (width >= 720px) {
@@ -19,13 +28,18 @@ main {
       "entry findings"
       "log log" / minmax(0, 1fr) minmax(0, 1fr);
   }
+
+  /* Beside the pitch, the findings scroll instead of making the page taller. */
+  .findings {
+    contain: size;
+  }
 }
 
 /* On a wide screen everything is in view, and the pitch is as large as the height allows. */
 @media (width >= 1100px) {
   main {
     --page-height: max(100dvh, 36rem);
-    --pitch-width: min((var(--page-height) - 10rem) * 680 / 860, 100vw - 43rem);
+    --pitch-width: min((var(--page-height) - 9.875rem) * 680 / 860, 100vw - 43rem);
 
     grid-template:
       "masthead masthead masthead" auto

@@ -27,3 +27,9 @@ pub fn sparks(tab: BrowserTab, link: Str) -> Text? {
 }
 
 pub fn logged(tab: BrowserTab) -> List<Text> { tab.texts(css(".log .chain")) }
+
+pub fn open_sorted(lines: Str) -> BrowserTab {
+  tab = open_with(lines)
+  tab.click("Sort into shapes")
+  tab
+}

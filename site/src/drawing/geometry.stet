@@ -11,14 +11,14 @@ pub fn Point.toward(self, goal: Point, part: F64) -> Point {
 
 pub fn Point.svg(self) -> Text { "{@x.to_fixed(1)} {@y.to_fixed(1)}" }
 
-const bend = 0.17
+pub const pitch_bend = 0.17
 
-pub data Arc { from: Point, to: Point }
+pub data Arc { from: Point, to: Point, bend: F64 = pitch_bend }
 
 // Every arc bows to the passer's left, so a pass and its return never cover each other.
 fn Arc.control(self) -> Point {
   middle = @from.toward(@to, 0.5)
-  Point(middle.x + (@to.y - @from.y) * bend, middle.y - (@to.x - @from.x) * bend)
+  Point(middle.x + (@to.y - @from.y) * @bend, middle.y - (@to.x - @from.x) * @bend)
 }
 
 pub fn Arc.at(self, part: F64) -> Point {
@@ -30,6 +30,32 @@ pub fn Arc.path(self) -> Text { "M{@from.svg()}Q{@control().svg()} {@to.svg()}" 
 
 // The direction of the pass at its middle, in degrees.
 pub fn Arc.heading(self) -> F64 { (@to.y - @from.y).atan2(@to.x - @from.x).to_degrees() }
+
+// Joins the stops in order. A pass that's repeated bows further each time, so that all of them
+// show.
+pub fn arcs_through(stops: [Point], bend: F64) -> List<Arc> {
+  var arcs = List<Arc>()
+  for i in 1..stops.size {
+    (from, to) = (stops[i - 1], stops[i])
+    repeats = arcs.count(arc => arc.from == from and arc.to == to)
+    arcs.push(Arc { from, to, bend: bend * (1.0 + 1.2 * F64(repeats)) })
+  }
+
+  arcs
+}
+
+pub fn path_through(stops: [Point], bend: F64) -> Text {
+  arcs_through(stops, bend).map(arc => arc.path()).join("")
+}
+
+// With round line caps, this path draws a dot at each point.
+pub fn dots_path(points: [Point]) -> Text { points.map(point => "M{point.svg()}h0").join("") }
+
+test "a repeated pass doesn't cover the first" {
+  (west, east) = (Point(0.0, 0.0), Point(100.0, 0.0))
+  middles = arcs_through([west, east, west, east], 0.2).map(arc => arc.at(0.5).svg())
+  expect middles == ["50.0 -10.0", "50.0 10.0", "50.0 -22.0"]
+}
 
 test "a pass and its return bow to opposite sides" {
   (west, east) = (Point(0.0, 0.0), Point(100.0, 0.0))

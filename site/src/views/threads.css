@@ -8,10 +8,6 @@
   stroke: #12b8ff;
 }
 
-.arrow {
-  fill: currentColor;
-}
-
 .sparks {
   stroke: white;
   stroke-width: 4;

@@ -1,6 +1,7 @@
 // Draws each directed link as a thread, which is thicker and brighter the more it was played.
 import ../rules/web { Link }
 import ../state/matches
+import ./figures { Arrowhead }
 
 // The floor keeps a match's first few passes from being drawn as its mightiest.
 live busiest = max(matches.links.values().max() else 0, 5)
@@ -35,11 +36,7 @@ view Thread(link: Link, passes: Int) {
   >
     <g opacity={0.45 + 0.5 * @weight}>
       <path class="line" d={@arc.path()} stroke-width={(1.0 + 6.0 * @weight).to_fixed(1)}/>
-      <path
-        class="arrow"
-        d="M7 0L-5 5L-3 0L-5 -5Z"
-        transform="translate({@arc.at(0.5).svg()}) rotate({@arc.heading()}) scale({0.9 + @weight})"
-      />
+      <Arrowhead arc={@arc} scale={0.9 + @weight}/>
     </g>
     // The dashes are one unit apart, so this length gives each pass one spark.
     <path class="sparks" d={@arc.path()} pathLength={passes}/>

@@ -1,0 +1,19 @@
+.controls {
+  display: flex;
+  align-items: center;
+  gap: 0.25rem;
+  min-height: 4rem;
+}
+
+.sort {
+  flex: 1;
+  align-self: stretch;
+  height: auto;
+  border-radius: 14px;
+  font-size: 1.0625rem;
+  font-weight: 600;
+}
+
+.primary {
+  box-shadow: 0 0 28px #12b8ff44;
+}

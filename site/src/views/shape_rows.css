@@ -1,0 +1,51 @@
+header {
+  display: flex;
+  flex-wrap: wrap;
+  align-items: center;
+  justify-content: space-between;
+  gap: 0.5rem;
+}
+
+b {
+  color: var(--shot);
+}
+
+ul {
+  margin: -0.375rem -0.5rem 0;
+  padding: 0;
+}
+
+.shape {
+  position: relative;
+  display: grid;
+  grid-template: auto 1fr / 3.5rem minmax(0, 1fr);
+  gap: 0.25rem 1rem;
+  padding: 0.5rem 0.625rem;
+  border-radius: var(--radius);
+}
+
+.emblem {
+  grid-row: span 2;
+}
+
+.title {
+  display: flex;
+  align-items: baseline;
+  gap: 0.4rem;
+}
+
+.rate {
+  margin-inline-start: auto;
+  white-space: nowrap;
+}
+
+.rate b {
+  font-size: 1rem;
+}
+
+.figures {
+  display: flex;
+  flex-wrap: wrap;
+  align-items: center;
+  gap: 0.125rem 0.25rem;
+}

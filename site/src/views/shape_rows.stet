@@ -1,0 +1,66 @@
+// The sorted web: a row for each recurring shape, with a figure for each time that it was played.
+import ../rules/row { Order, Row }
+import ../rules/shape_names { name_of }
+import ../state/sorting
+import ./figures { Diagram, Figure }
+
+const most_figures = 72
+
+pub view ShapeRows() {
+  <header>
+    <h2>"Recurring shapes"</h2>
+    <div class="segmented" role="group" aria-label="Order">
+      for order in Order.all {
+        <button
+          class="small"
+          aria-pressed={sorting.order == order}
+          on.click={sorting.rank_by(order)}
+        >
+          {order.label}
+        </button>
+      }
+    </div>
+  </header>
+  if sorting.rows.is_empty() {
+    <p class="empty">
+      "Nothing repeats yet. A shape takes two to four passes, and appears here once it’s been played twice."
+    </p>
+  } else {
+    <p class="hint">
+      "One figure for each time it was played, by anyone. " <b>"Gold"</b>
+      " means that the possession went on to a shot."
+    </p>
+    <Group title="The ball comes back" comes_back={true}/>
+    <Group title="The ball moves on" comes_back={false}/>
+  }
+}
+
+view Group(title: Str, comes_back: Bool) {
+  if not sorting.rows.any(row => row.shape.comes_back() == comes_back) { return }
+
+  <h3>{title}</h3>
+  <ul>
+    for row in sorting.rows key row.shape.letters() {
+      if row.shape.comes_back() == comes_back { <ShapeRow row={row}/> }
+    }
+  </ul>
+}
+
+view ShapeRow(row: Row) {
+  <li class="shape" data-shape={row.shape.letters()}>
+    <Diagram class="emblem" shape={row.shape}/>
+    <p class="title">
+      <strong>{name_of(row.shape)}</strong>
+      <span class="muted">" ×{row.instances.size} "</span>
+      <span class="hint rate">"shot followed " <b>"{row.rate().percent()}%"</b></span>
+    </p>
+    <div class="figures">
+      for index, instance in row.instances.first_items(most_figures) key index {
+        <Figure shape={row.shape} ending={instance.ending}/>
+      }
+      if row.instances.size > most_figures {
+        <span class="hint">"and {row.instances.size - most_figures} more"</span>
+      }
+    </div>
+  </li>
+}

@@ -1,0 +1,35 @@
+import test_tabs { BrowserTab, css }
+import ../helpers { enter, open_sorted }
+
+with test_tabs
+
+fn titles(tab: BrowserTab) -> List<Text> { tab.texts(css(".shape .title")) }
+
+const lines = "4 5 4 5 loss\n8 9 8 shot\n6 8 10 6 goal\n7 9 2 7 loss"
+
+test "rows count each shape, whoever played it, and how often a shot followed" {
+  tab = open_sorted(lines)
+  expect titles(tab) == [
+    "Return pass ×3 shot followed 33%",
+    "Triangle ×2 shot followed 50%",
+    "Relay ×4 shot followed 50%",
+  ]
+  expect tab.count(css("[data-shape=ABA] .figure")) == 3
+  expect tab.count(css("[data-shape=ABA] .figure.scoring")) == 1
+
+  tab.click("Best shot rate")
+  expect titles(tab)[0] == "Triangle ×2 shot followed 50%"
+}
+
+test "a row appears as soon as its shape is played a second time" {
+  tab = open_sorted("4 8 4 loss\n4 8 loss\n4 8 loss")
+  expect titles(tab).is_empty() and tab.count(css(".empty")) == 1
+  enter(tab, "7 9 7 s")
+  expect titles(tab) == ["Return pass ×2 shot followed 50%"]
+}
+
+test "a very long row says how many figures it leaves out, and still counts them" {
+  tab = open_sorted("4 8 4 loss\n".repeat(72) + "4 8 4 shot\n".repeat(8))
+  expect titles(tab) == ["Return pass ×80 shot followed 10%"]
+  expect tab.count(css(".figure")) == 72 and tab.is_visible("and 8 more")
+}
