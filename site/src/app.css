@@ -1,4 +1,5 @@
 main {
+  position: relative;
   display: grid;
   grid-template: "masthead" "entry" "stage" "findings" "log" / minmax(0, 1fr);
   gap: 0.875rem;

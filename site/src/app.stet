@@ -1,6 +1,7 @@
 import widgets/tooltips
 import ./views/entry { Entry }
-import ./state/sorting
+import ./state/peel
+import ./views/sky { Sky }
 import ./views/controls { Controls }
 import ./views/shape_rows { ShapeRows }
 import ./views/log { PossessionLog }
@@ -13,9 +14,10 @@ view Page() {
     <Entry/>
     <section class="stage" aria-label="Pitch"><Pitch/><Controls/></section>
     <section class="panel findings" aria-label="Findings">
-      if sorting.is_sorted { <ShapeRows/> }
+      if peel.shows_rows { <ShapeRows/> }
     </section>
     <PossessionLog/>
+    <Sky/>
     <tooltips.Tooltips/>
   </main>
 }

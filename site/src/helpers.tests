@@ -28,8 +28,11 @@ pub fn sparks(tab: BrowserTab, link: Str) -> Text? {
 
 pub fn logged(tab: BrowserTab) -> List<Text> { tab.texts(css(".log .chain")) }
 
+// Skips the peel, which needs a real browser's layout.
 pub fn open_sorted(lines: Str) -> BrowserTab {
   tab = open_with(lines)
+  tab.set_reduced_motion(true)
   tab.click("Sort into shapes")
+  tab.set_reduced_motion(false)
   tab
 }

@@ -5,6 +5,9 @@ import ./geometry { Point }
 pub const side = 40.0
 pub const figure_bend = 0.26
 
+// A row draws no more than this, and says how many it left out.
+pub const most_figures = 72
+
 // Where each of the shape's players stands, in the order of their roles.
 pub fn corners(shape: Shape) -> List<Point> {
   layout(shape.letters(), shape.player_count()).map(((x, y)) => Point(F64(x), F64(y)))

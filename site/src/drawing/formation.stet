@@ -22,6 +22,10 @@ pub fn Formation.spot(self, shirt: Shirt) -> Point {
   @spots.get(shirt) else panic("this shirt isn't on the pitch")
 }
 
+pub fn Formation.spots_of(self, shirts: [Shirt]) -> List<Point> {
+  shirts.map(shirt => @spot(shirt))
+}
+
 pub fn Formation.arc(self, from: Shirt, to: Shirt) -> Arc {
   Arc { from: @spot(from), to: @spot(to) }
 }

@@ -11,6 +11,12 @@ pub fn Point.toward(self, goal: Point, part: F64) -> Point {
 
 pub fn Point.svg(self) -> Text { "{@x.to_fixed(1)} {@y.to_fixed(1)}" }
 
+// Runs from 0 to 1 as `part` does, but starts and stops gently.
+pub fn ease(part: F64) -> F64 {
+  within = part.clamp(0.0, 1.0)
+  within * within * (3.0 - 2.0 * within)
+}
+
 pub const pitch_bend = 0.17
 
 pub data Arc { from: Point, to: Point, bend: F64 = pitch_bend }

@@ -1,13 +1,16 @@
 // The pitch is a stack of drawings, so that what moves never makes the browser blur the glow again.
 import ../drawing/formation { pitch_height, pitch_width }
+import ../state/peel
 import ./players { Players }
 import ./threads { Glow, Threads }
 
 pub view Pitch() {
   <div id="pitch">
     <Layer aria-hidden="true"><Markings/></Layer>
-    <Layer class="glow" aria-hidden="true"><Glow/></Layer>
-    <Layer class="web" role="img" aria-label="The passing web"><Threads/></Layer>
+    <Layer class="glow" style.opacity={1.0 - peel.progress} aria-hidden="true"><Glow/></Layer>
+    <Layer style.opacity={1.0 - 0.87 * peel.progress} role="img" aria-label="The passing web">
+      <Threads/>
+    </Layer>
     <Layer role="group" aria-label="Players"><Players/></Layer>
   </div>
 }

@@ -49,3 +49,7 @@ ul {
   align-items: center;
   gap: 0.125rem 0.25rem;
 }
+
+.awaited {
+  opacity: 0.08;
+}

@@ -1,10 +1,11 @@
 // The sorted web: a row for each recurring shape, with a figure for each time that it was played.
+import ../drawing/figure { most_figures }
+import ../drawing/flight { has_landed }
+import ../state/peel
 import ../rules/row { Order, Row }
 import ../rules/shape_names { name_of }
 import ../state/sorting
 import ./figures { Diagram, Figure }
-
-const most_figures = 72
 
 pub view ShapeRows() {
   <header>
@@ -40,13 +41,13 @@ view Group(title: Str, comes_back: Bool) {
 
   <h3>{title}</h3>
   <ul>
-    for row in sorting.rows key row.shape.letters() {
-      if row.shape.comes_back() == comes_back { <ShapeRow row={row}/> }
+    for position, row in sorting.rows key row.shape.letters() {
+      if row.shape.comes_back() == comes_back { <ShapeRow position={position} row={row}/> }
     }
   </ul>
 }
 
-view ShapeRow(row: Row) {
+view ShapeRow(position: Int, row: Row) {
   <li class="shape" data-shape={row.shape.letters()}>
     <Diagram class="emblem" shape={row.shape}/>
     <p class="title">
@@ -55,8 +56,13 @@ view ShapeRow(row: Row) {
       <span class="hint rate">"shot followed " <b>"{row.rate().percent()}%"</b></span>
     </p>
     <div class="figures">
-      for index, instance in row.instances.first_items(most_figures) key index {
-        <Figure shape={row.shape} ending={instance.ending}/>
+      for column, instance in row.instances.first_items(most_figures) key column {
+        <Figure
+          id="figure-{position}-{column}"
+          class.awaited={not has_landed(position, column, peel.progress)}
+          shape={row.shape}
+          ending={instance.ending}
+        />
       }
       if row.instances.size > most_figures {
         <span class="hint">"and {row.instances.size - most_figures} more"</span>

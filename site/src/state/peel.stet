@@ -1,0 +1,65 @@
+// Plays the peel whenever the web is sorted, and plays it backward when it's woven again.
+import page { Rect }
+import ../drawing/figure { most_figures }
+import ../drawing/flight { Piece, takeoff }
+import ../drawing/formation { pitch_width }
+import ../drawing/geometry { Point }
+import ./matches
+import ./motion
+import ./sorting
+
+const seconds_to_peel = 4.2
+const seconds_to_weave = 1.4
+
+pub var progress = 0.0
+pub var pieces: List<Piece> = []
+
+live destination = if sorting.is_sorted { 1.0 } else { 0.0 }
+
+pub live shows_rows = sorting.is_sorted or @progress > 0.0
+
+// A change of mind halfway turns the pieces around where they are.
+task fly {
+  restart on @destination
+
+  if @progress != @destination and motion.is_welcome() {
+    await next_draw()
+    @pieces = measure_pieces()
+    speed = if sorting.is_sorted { 1.0 / seconds_to_peel } else { -1.0 / seconds_to_weave }
+    var frames = motion.Frames {}
+    while @progress != @destination and not @pieces.is_empty() {
+      seconds = await frames.next()
+      @progress = (@progress + speed * seconds).clamp(0.0, 1.0)
+    }
+  }
+
+  @progress = @destination
+  @pieces = []
+}
+
+// The browser lays out the rows, so each figure's place has to be read back from the page.
+fn measure_pieces() -> List<Piece> {
+  sky = page.rect("#sky") else return []
+  pitch = page.rect("#pitch") else return []
+  var measured = List<Piece>()
+  for position, row in sorting.rows {
+    for column, instance in row.instances.first_items(most_figures) {
+      slot = page.rect("#figure-{position}-{column}") else continue
+      spots = matches.lineup.spots_of(instance.shirts)
+      measured.push(Piece {
+        from: spots.map(spot => in_sky(spot, pitch_width, pitch, sky)),
+        to: figure.stops(row.shape).map(stop => in_sky(stop, figure.side, slot, sky)),
+        takeoff: takeoff(position, column),
+        is_scoring: instance.ending.is_shot,
+      })
+    }
+  }
+
+  measured
+}
+
+// Converts a point of a drawing that's `units` wide, and fills `frame`, to pixels within the sky.
+fn in_sky(point: Point, units: F64, frame: Rect, sky: Rect) -> Point {
+  scale = frame.width / units
+  Point(frame.x - sky.x + point.x * scale, frame.y - sky.y + point.y * scale)
+}
