@@ -3,6 +3,8 @@ import ./views/entry { Entry }
 import ./state/peel
 import ./views/sky { Sky }
 import ./views/controls { Controls }
+import ./state/sorting
+import ./views/shape_report { ShapeReport }
 import ./views/shape_rows { ShapeRows }
 import ./views/log { PossessionLog }
 import ./views/masthead { Masthead }
@@ -14,7 +16,11 @@ view Page() {
     <Entry/>
     <section class="stage" aria-label="Pitch"><Pitch/><Controls/></section>
     <section class="panel findings" aria-label="Findings">
-      if peel.shows_rows { <ShapeRows/> }
+      if sorting.chosen_row is some(row) {
+        <ShapeReport row={row}/>
+      } else if peel.shows_rows {
+        <ShapeRows/>
+      }
     </section>
     <PossessionLog/>
     <Sky/>

@@ -27,7 +27,7 @@ task fly {
     @pieces = measure_pieces()
     speed = if sorting.is_sorted { 1.0 / seconds_to_peel } else { -1.0 / seconds_to_weave }
     var frames = motion.Frames {}
-    while @progress != @destination and not @pieces.is_empty() {
+    while @progress != @destination and not @pieces.is_empty() and sorting.chosen_row is none {
       seconds = await frames.next()
       @progress = (@progress + speed * seconds).clamp(0.0, 1.0)
     }

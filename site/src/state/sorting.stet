@@ -1,10 +1,13 @@
-// Whether the web has been sorted, and the rows that it sorts into.
+// Whether the web has been sorted, the rows that it sorts into, and which of them is chosen.
 import ../rules/combination { find_all }
 import ../rules/row { Order, ranked, recurring }
+import ../rules/shape { Shape }
 import ./matches
 
 pub var is_sorted = false
 pub var order = Order.repeats
+var chosen: Shape? = none
+var previewed: Shape? = none
 
 pub live combinations = find_all(matches.possessions)
 
@@ -12,5 +15,27 @@ pub live combinations = find_all(matches.possessions)
 pub live rows =
   ranked(recurring(@combinations), @order).sorted_by(found => not found.shape.comes_back())
 
-pub fn toggle() { @is_sorted = not @is_sorted }
-pub fn rank_by(chosen: Order) { @order = chosen }
+pub live chosen_row = @rows.first_where(found => found.shape == @chosen)
+pub live previewed_row = @rows.first_where(found => found.shape == @previewed)
+
+// Otherwise a shape that stopped recurring would reopen by itself when it next recurred.
+task forget_lost_shape {
+  run while @chosen is not none and @chosen_row is none
+
+  @chosen = none
+}
+
+pub fn toggle() {
+  @is_sorted = not @is_sorted
+  choose(none)
+}
+
+// The rows are still in view while they weave back, and choosing one then keeps them.
+pub fn choose(wanted: Shape?) {
+  @chosen = wanted
+  @previewed = none
+  if wanted is not none { @is_sorted = true }
+}
+
+pub fn preview(wanted: Shape?) { @previewed = wanted }
+pub fn rank_by(wanted: Order) { @order = wanted }

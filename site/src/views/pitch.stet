@@ -1,6 +1,8 @@
 // The pitch is a stack of drawings, so that what moves never makes the browser blur the glow again.
 import ../drawing/formation { pitch_height, pitch_width }
 import ../state/peel
+import ../state/sorting
+import ./traces { Traces }
 import ./players { Players }
 import ./threads { Glow, Threads }
 
@@ -11,6 +13,9 @@ pub view Pitch() {
     <Layer style.opacity={1.0 - 0.87 * peel.progress} role="img" aria-label="The passing web">
       <Threads/>
     </Layer>
+    if (sorting.chosen_row else sorting.previewed_row) is some(row) {
+      <Layer aria-hidden="true"><Traces row={row}/></Layer>
+    }
     <Layer role="group" aria-label="Players"><Players/></Layer>
   </div>
 }

@@ -24,6 +24,25 @@ ul {
   border-radius: var(--radius);
 }
 
+.shape:hover, .shape:focus-within {
+  background: var(--raised);
+}
+
+.shape button {
+  position: static;
+  font-weight: 700;
+  text-align: start;
+}
+
+/* This makes the whole row a part of its button. */
+.shape button::after {
+  content: "";
+  position: absolute;
+  inset: 0;
+  z-index: 1;
+  cursor: pointer;
+}
+
 .emblem {
   grid-row: span 2;
 }

@@ -29,7 +29,7 @@ pub view ShapeRows() {
   } else {
     <p class="hint">
       "One figure for each time it was played, by anyone. " <b>"Gold"</b>
-      " means that the possession went on to a shot."
+      " means that the possession went on to a shot. Choose a row to replay it."
     </p>
     <Group title="The ball comes back" comes_back={true}/>
     <Group title="The ball moves on" comes_back={false}/>
@@ -48,10 +48,30 @@ view Group(title: Str, comes_back: Bool) {
 }
 
 view ShapeRow(position: Int, row: Row) {
-  <li class="shape" data-shape={row.shape.letters()}>
+  fn choose() {
+    sorting.choose(row.shape)
+    Window.focus("back")
+    Window.scroll_to("pitch")
+  }
+
+  <li
+    class="shape"
+    data-shape={row.shape.letters()}
+    on.pointerenter={sorting.preview(row.shape)}
+    on.pointerleave={sorting.preview(none)}
+  >
     <Diagram class="emblem" shape={row.shape}/>
     <p class="title">
-      <strong>{name_of(row.shape)}</strong>
+      <button
+        id="shape-{position}"
+        class="plain"
+        aria-label="Replay {name_of(row.shape)}"
+        on.click={choose()}
+        on.focus={sorting.preview(row.shape)}
+        on.blur={sorting.preview(none)}
+      >
+        {name_of(row.shape)}
+      </button>
       <span class="muted">" ×{row.instances.size} "</span>
       <span class="hint rate">"shot followed " <b>"{row.rate().percent()}%"</b></span>
     </p>
