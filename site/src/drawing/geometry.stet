@@ -32,7 +32,11 @@ pub fn Arc.at(self, part: F64) -> Point {
   @from.toward(control, part).toward(control.toward(@to, part), part)
 }
 
-pub fn Arc.path(self) -> Text { "M{@from.svg()}Q{@control().svg()} {@to.svg()}" }
+pub fn Arc.path(self) -> Text { @path_until(1.0) }
+
+pub fn Arc.path_until(self, part: F64) -> Text {
+  "M{@from.svg()}Q{@from.toward(@control(), part).svg()} {@at(part).svg()}"
+}
 
 // The direction of the pass at its middle, in degrees.
 pub fn Arc.heading(self) -> F64 { (@to.y - @from.y).atan2(@to.x - @from.x).to_degrees() }

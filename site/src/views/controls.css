@@ -17,3 +17,16 @@
 .primary {
   box-shadow: 0 0 28px #12b8ff44;
 }
+
+.play {
+  flex: none;
+  width: 3rem;
+  height: 3rem;
+  border-radius: 50%;
+}
+
+.caption {
+  display: grid;
+  gap: 0.125rem;
+  margin-inline-start: 0.75rem;
+}

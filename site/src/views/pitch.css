@@ -4,6 +4,7 @@
   border-radius: 14px;
   background: radial-gradient(ellipse at 50% 42%, #0a2b31, #06151d 75%);
   box-shadow: 0 0 0 1px var(--edge);
+  scroll-margin: 0.5rem;
   user-select: none;
 }
 
@@ -18,6 +19,10 @@ svg {
 
 .glow {
   filter: blur(7px);
+}
+
+.faint {
+  opacity: 0.35;
 }
 
 .stripe {

@@ -3,6 +3,8 @@ import ../drawing/formation { pitch_height, pitch_width }
 import ../state/peel
 import ../state/sorting
 import ./traces { Traces }
+import ../state/replay
+import ./playback { Captions, Kicks }
 import ./players { Players }
 import ./threads { Glow, Threads }
 
@@ -14,9 +16,13 @@ pub view Pitch() {
       <Threads/>
     </Layer>
     if (sorting.chosen_row else sorting.previewed_row) is some(row) {
-      <Layer aria-hidden="true"><Traces row={row}/></Layer>
+      <Layer class.faint={replay.showing is not none} aria-hidden="true"><Traces row={row}/></Layer>
     }
-    <Layer role="group" aria-label="Players"><Players/></Layer>
+    <Layer role="group" aria-label="Players">
+      if replay.showing is some(clip) { <Kicks clip={clip}/> }
+      <Players/>
+      if replay.showing is some(clip) { <Captions clip={clip}/> }
+    </Layer>
   </div>
 }
 

@@ -5,6 +5,7 @@ import ../rules/row { Rate, Row }
 import ../rules/shape_names { name_of }
 import ../state/sorting
 import ./figures { Diagram }
+import ./instances { Instances }
 
 // Overlapping instances share one ending, so it's the possessions that make a sample large.
 const enough_possessions = 5
@@ -43,6 +44,7 @@ pub view ShapeReport(row: Row) {
     }
   </p>
   <Habits row={row}/>
+  <Instances/>
 }
 
 view Bar(label: Str, rate: Rate, ...p) {

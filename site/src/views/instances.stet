@@ -1,0 +1,28 @@
+// Lists each time that the chosen shape was played, within its possession.
+import ../state/matches
+import ../state/replay
+import ./chain { Chain }
+import ./figures { Figure }
+
+pub view Instances() {
+  <h3>"Every time it was played"</h3>
+  <ol>
+    for position, instance in replay.instances key position {
+      whole = matches.possessions.get(instance.possession) else continue
+      <li>
+        <button
+          class="plain instance"
+          aria-current={position == replay.position}
+          on.click={
+            replay.go_to(position)
+            Window.scroll_into_view("pitch")
+          }
+        >
+          <Figure shape={instance.shape()} ending={instance.ending}/>
+          <Chain possession={whole} start={instance.start} end={instance.end()}/>
+          <span class="hint">" possession {instance.possession + 1}"</span>
+        </button>
+      </li>
+    }
+  </ol>
+}
