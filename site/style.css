@@ -56,3 +56,14 @@ h3 {
   color: #ff9d94;
   overflow-wrap: anywhere;
 }
+
+/* What the player in the spotlight had no part in. */
+.left-out {
+  opacity: 0.14;
+}
+
+svg text {
+  font-weight: 700;
+  text-anchor: middle;
+  dominant-baseline: central;
+}

@@ -6,6 +6,7 @@ import ./views/controls { Controls }
 import ./state/sorting
 import ./views/shape_report { ShapeReport }
 import ./views/shape_rows { ShapeRows }
+import ./views/link_table { LinkTable }
 import ./views/log { PossessionLog }
 import ./views/masthead { Masthead }
 import ./views/pitch { Pitch }
@@ -20,6 +21,8 @@ view Page() {
         <ShapeReport row={row}/>
       } else if peel.shows_rows {
         <ShapeRows/>
+      } else {
+        <LinkTable/>
       }
     </section>
     <PossessionLog/>

@@ -37,7 +37,4 @@ circle {
 text {
   fill: var(--background);
   font-size: 6.5px;
-  font-weight: 700;
-  text-anchor: middle;
-  dominant-baseline: central;
 }

@@ -1,6 +1,7 @@
 // Lists each time that the chosen shape was played, within its possession.
 import ../state/matches
 import ../state/replay
+import ../state/spotlight
 import ./chain { Chain }
 import ./figures { Figure }
 
@@ -18,7 +19,11 @@ pub view Instances() {
             Window.scroll_into_view("pitch")
           }
         >
-          <Figure shape={instance.shape()} ending={instance.ending}/>
+          <Figure
+            class.left-out={spotlight.leaves_out(instance.shirts)}
+            shape={instance.shape()}
+            ending={instance.ending}
+          />
           <Chain possession={whole} start={instance.start} end={instance.end()}/>
           <span class="hint">" possession {instance.possession + 1}"</span>
         </button>

@@ -40,9 +40,6 @@ path {
 text {
   fill: var(--background);
   font-size: 19px;
-  font-weight: 700;
-  text-anchor: middle;
-  dominant-baseline: central;
 }
 
 .role {

@@ -7,7 +7,23 @@
 text {
   fill: white;
   font-size: 22px;
-  font-weight: 700;
-  text-anchor: middle;
-  dominant-baseline: central;
+}
+
+.player {
+  outline: none;
+  cursor: pointer;
+  pointer-events: auto;
+}
+
+.player:is(:hover, :focus-visible) .disc {
+  stroke: white;
+  stroke-width: 5;
+}
+
+[aria-pressed="true"] .disc {
+  fill: var(--thread);
+}
+
+[aria-pressed="true"] text {
+  fill: var(--background);
 }

@@ -5,6 +5,7 @@ import ../state/peel
 import ../rules/row { Order, Row }
 import ../rules/shape_names { name_of }
 import ../state/sorting
+import ../state/spotlight
 import ./figures { Diagram, Figure }
 
 pub view ShapeRows() {
@@ -80,6 +81,7 @@ view ShapeRow(position: Int, row: Row) {
         <Figure
           id="figure-{position}-{column}"
           class.awaited={not has_landed(position, column, peel.progress)}
+          class.left-out={spotlight.leaves_out(instance.shirts)}
           shape={row.shape}
           ending={instance.ending}
         />

@@ -24,3 +24,12 @@
   from { stroke-dashoffset: 1 }
   to { stroke-dashoffset: 0 }
 }
+
+.count rect {
+  fill: white;
+}
+
+.count text {
+  fill: var(--background);
+  font-size: 17px;
+}

@@ -1,6 +1,7 @@
 // Draws each directed link as a thread, which is thicker and brighter the more it was played.
 import ../rules/web { Link }
 import ../state/matches
+import ../state/spotlight
 import ./figures { Arrowhead }
 
 // The floor keeps a match's first few passes from being drawn as its mightiest.
@@ -8,10 +9,13 @@ live busiest = max(matches.links.values().max() else 0, 5)
 
 fn strength(passes: Int) -> F64 { F64(passes) / F64(@busiest) }
 
+fn is_left_out(link: Link) -> Bool { spotlight.leaves_out([link.from, link.to]) }
+
 pub view Glow() {
   for link, passes in matches.links key (link.from, link.to) {
     <path
       class="halo"
+      class.left-out={is_left_out(link)}
       d={matches.lineup.arc(link.from, link.to).path()}
       stroke-width={3.0 + 14.0 * strength(passes)}
       opacity={0.3 + 0.55 * strength(passes)}
@@ -23,6 +27,17 @@ pub view Threads() {
   for link, passes in matches.links key (link.from, link.to) {
     <Thread link={link} passes={passes}/>
   }
+  if spotlight.player is not none { <Counts/> }
+}
+
+view Counts() {
+  for link, passes in matches.links key (link.from, link.to) {
+    if is_left_out(link) { continue }
+    <g class="count" transform="translate({matches.lineup.arc(link.from, link.to).at(0.31).svg()})">
+      <rect x="-13" y="-11" width="26" height="22" rx="7"/>
+      <text>"{passes}"</text>
+    </g>
+  }
 }
 
 view Thread(link: Link, passes: Int) {
@@ -31,6 +46,7 @@ view Thread(link: Link, passes: Int) {
 
   <g
     class="thread"
+    class.left-out={is_left_out(link)}
     data-link="{link.from}>{link.to}"
     style.color="hsl({212.0 - 40.0 * @weight} 95% {58.0 + 18.0 * @weight}%)"
   >

@@ -1,0 +1,26 @@
+// The player, if any, whose passes are picked out from the rest.
+import ../rules/possession { Shirt }
+import ./matches
+
+var picked: Shirt? = none
+
+// A player can leave the match while they're picked, as when a typo is corrected.
+pub live player = if matches.possessions.any(play => play.shirts.any(shirt => shirt == @picked)) {
+  @picked
+} else {
+  none
+}
+
+task clear_between_matches {
+  restart on matches.current.id
+
+  clear()
+}
+
+pub fn toggle(shirt: Shirt) {
+  @picked = if @picked == shirt { none } else { shirt }
+}
+
+pub fn clear() { @picked = none }
+
+pub fn leaves_out(shirts: [Shirt]) -> Bool { @player is some(shirt) and not shirts.has(shirt) }
