@@ -7,6 +7,7 @@ import ./state/sorting
 import ./views/shape_report { ShapeReport }
 import ./views/shape_rows { ShapeRows }
 import ./views/link_table { LinkTable }
+import ./views/signature { Signature }
 import ./views/log { PossessionLog }
 import ./views/masthead { Masthead }
 import ./views/pitch { Pitch }
@@ -22,6 +23,7 @@ view Page() {
       } else if peel.shows_rows {
         <ShapeRows/>
       } else {
+        <Signature/>
         <LinkTable/>
       }
     </section>

@@ -94,3 +94,10 @@ pub fn ranked(rows: [Row], order: Order) -> List<Row> {
     :shots => rows.sorted_by(row => (-row.rate().percent(), -row.instances.size))
   }
 }
+
+// Of the shapes in which the ball comes back, the one that a shot followed the most times.
+pub fn signature(rows: [Row]) -> Row? {
+  rows
+    .filter(row => row.shape.comes_back() and row.rate().shots > 0)
+    .max_by(row => (row.rate().shots, row.rate().percent()))
+}

@@ -2,6 +2,7 @@
 import icons { Icon }
 import ../rules/notation { write_shirts }
 import ../rules/row { Rate, Row }
+import ../rules/shape { Shape }
 import ../rules/shape_names { name_of }
 import ../state/sorting
 import ./figures { Diagram }
@@ -9,6 +10,12 @@ import ./instances { Instances }
 
 // Overlapping instances share one ending, so it's the possessions that make a sample large.
 const enough_possessions = 5
+
+pub fn open_report(wanted: Shape) {
+  sorting.choose(wanted)
+  Window.focus("back")
+  Window.scroll_to("pitch")
+}
 
 pub view ShapeReport(row: Row) {
   live rate = row.rate()

@@ -7,6 +7,7 @@ import ../rules/shape_names { name_of }
 import ../state/sorting
 import ../state/spotlight
 import ./figures { Diagram, Figure }
+import ./shape_report { open_report }
 
 pub view ShapeRows() {
   <header>
@@ -49,12 +50,6 @@ view Group(title: Str, comes_back: Bool) {
 }
 
 view ShapeRow(position: Int, row: Row) {
-  fn choose() {
-    sorting.choose(row.shape)
-    Window.focus("back")
-    Window.scroll_to("pitch")
-  }
-
   <li
     class="shape"
     data-shape={row.shape.letters()}
@@ -67,7 +62,7 @@ view ShapeRow(position: Int, row: Row) {
         id="shape-{position}"
         class="plain"
         aria-label="Replay {name_of(row.shape)}"
-        on.click={choose()}
+        on.click={open_report(row.shape)}
         on.focus={sorting.preview(row.shape)}
         on.blur={sorting.preview(none)}
       >
