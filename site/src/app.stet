@@ -1,3 +1,4 @@
+import widgets/dialog
 import widgets/tooltips
 import ./views/entry { Entry }
 import ./state/peel
@@ -29,6 +30,7 @@ view Page() {
     </section>
     <PossessionLog/>
     <Sky/>
+    <dialog.ConfirmDialog/>
     <tooltips.Tooltips/>
   </main>
 }

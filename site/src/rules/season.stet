@@ -22,18 +22,54 @@ pub type Change =
   | add(Possession)
   | correct(index: Int, seen: Possession, corrected: Possession)
   | remove(index: Int, seen: Possession)
+  | rename(Text)
+  | start(Text)
+  | delete(id: Int)
 
-// If another tab has put a different possession at the index, that one is left alone.
+// These all apply to the open match, unless they name another.
 pub fn Season.apply(edit self, change: Change) {
-  edit current = @matches[@open]
   match change {
-    :add(possession) => current.possessions.push(possession)
+    :add(possession) => @matches[@open].possessions.push(possession)
     :correct(index, seen, corrected) => {
-      if current.possessions.get(index) == seen { current.possessions[index] = corrected }
+      if @still_has(index, seen) { @matches[@open].possessions[index] = corrected }
     }
     :remove(index, seen) => {
-      if current.possessions.get(index) == seen { _ = current.possessions.remove(index) }
+      if @still_has(index, seen) { _ = @matches[@open].possessions.remove(index) }
     }
+    :rename(name) => @matches[@open].name = name
+    :start(name) => @start(name)
+    :delete(id) => @delete(id)
+  }
+}
+
+// Another tab may have put a different possession at the index, which has to be left alone.
+fn Season.still_has(self, index: Int, seen: Possession) -> Bool {
+  @matches[@open].possessions.get(index) == seen
+}
+
+fn Season.start(edit self, name: Str) {
+  @matches.push(Match { id: @next_id, name })
+  @next_id += 1
+  @open = @matches.size - 1
+}
+
+// There's always a match to type into, so deleting the last one starts another.
+fn Season.delete(edit self, id: Int) {
+  index = @matches.find_where(listed => listed.id == id) else return
+  if @matches.size == 1 { @start("My match") }
+  @open = @matches.size - 2
+  _ = @matches.remove(index)
+}
+
+pub fn Season.switch_to(edit self, id: Int) {
+  @open = @matches.find_where(listed => listed.id == id) else @open
+}
+
+test "no changes leave two matches with one id, or none open" (changes: List<Change>) {
+  var season = Season.with_sample()
+  for change in changes {
+    season.apply(change)
+    expect season.matches.count(listed => listed.id == season.open_match().id) == 1
   }
 }
 

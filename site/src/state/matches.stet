@@ -10,6 +10,7 @@ var history = undo.History<Season>.new(max_steps: 100)
 // Undo mustn't erase what another tab has saved.
 live saved = storage.slot("season", Season.with_sample(), on.outside_change: @history.clear())
 
+pub live all = @saved.value.matches
 pub live current = @saved.value.open_match()
 pub live possessions = @current.possessions
 pub live links = weave(@possessions)
@@ -17,6 +18,8 @@ pub live lineup = Formation(@possessions.flat_map(possession => possession.shirt
 
 pub live can_undo = @history.can_undo()
 pub live can_redo = @history.can_redo()
+
+pub fn open(id: Int) { @saved.change(latest => latest.switch_to(id)) }
 
 pub fn apply(change: Change) {
   before = @saved.change(latest => {

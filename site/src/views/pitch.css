@@ -34,3 +34,16 @@ svg {
   stroke: #9fe8e022;
   stroke-width: 2;
 }
+
+.invitation {
+  position: absolute;
+  inset: 26% 18% auto;
+  color: var(--muted-foreground);
+  text-align: center;
+}
+
+.invitation strong {
+  display: block;
+  color: var(--thread);
+  font-size: 1.375rem;
+}

@@ -1,5 +1,6 @@
 // The pitch is a stack of drawings, so that what moves never makes the browser blur the glow again.
 import ../drawing/formation { pitch_height, pitch_width }
+import ../state/matches
 import ../state/peel
 import ../state/sorting
 import ./traces { Traces }
@@ -23,6 +24,12 @@ pub view Pitch() {
       <Players/>
       if replay.showing is some(clip) { <Captions clip={clip}/> }
     </Layer>
+    if matches.lineup.spots.size == 0 {
+      <p class="invitation">
+        <strong>"The pitch is yours."</strong>
+        "Type a possession such as 4 8 10 8 9 shot, and its players will take the field."
+      </p>
+    }
   </div>
 }
 

@@ -1,0 +1,80 @@
+// Opens, starts, renames and deletes matches.
+import icons { Icon }
+import widgets/dialog
+import widgets/menus
+import ../state/matches
+import ../state/sorting
+
+type Naming = new_match | this_match
+
+pub view MatchMenu() {
+  var naming: Naming? = none
+
+  fn start(name: Str) {
+    matches.apply(:start(name))
+    if sorting.is_sorted { sorting.toggle() }
+    Window.focus("entry")
+  }
+
+  action delete() {
+    skip if running
+
+    (id, question) = (matches.current.id, "Delete “{matches.current.name}”?")
+    if await dialog.confirm(question, accept: "Delete", is_destructive: true) {
+      matches.apply(:delete(id))
+    }
+  }
+
+  <menus.Menu aria-label="Match: {matches.current.name}">
+    view label() {
+      <span class="name">{matches.current.name}</span><Icon name={icons.chevron_down}/>
+    }
+    for listed in matches.all {
+      <menus.RadioItem checked={listed.id == matches.current.id} on.click={matches.open(listed.id)}>
+        {listed.name}
+      </menus.RadioItem>
+    }
+    <hr/>
+    <menus.MenuItem on.click={@naming = :this_match}>"Rename this match"</menus.MenuItem>
+    <menus.MenuItem on.click={delete()}>"Delete this match"</menus.MenuItem>
+  </menus.Menu>
+  <button on.click={@naming = :new_match}><Icon name={icons.plus}/>"New match"</button>
+  match @naming {
+    some(:new_match) => <NameDialog
+      verb="Start"
+      first=""
+      on.name={start(value)}
+      on.close={@naming = none}
+    />
+    some(:this_match) => <NameDialog
+      key={matches.current.id}
+      verb="Rename"
+      first={matches.current.name}
+      on.name={matches.apply(:rename(value))}
+      on.close={@naming = none}
+    />
+    none => {}
+  }
+}
+
+view NameDialog(verb: Str, first: Str, on.name: Text, on.close) {
+  var name = Text(first)
+
+  fn accept() {
+    on.name(@name.trim())
+    on.close()
+  }
+
+  <dialog.Dialog aria-label="{verb} a match" on.close={on.close()}>
+    <form on.submit={accept()}>
+      <label>
+        "Name of the match"
+        <input autofocus maxlength="60" placeholder="Saturday against Rovers" value={edit @name}/>
+      </label>
+      <footer>
+        <button type="button" on.click={on.close()}>"Cancel"</button>
+        <button class="primary" disabled={@name.is_blank()}>{verb}</button>
+      </footer>
+    </form>
+  </dialog.Dialog>
+}

@@ -1,0 +1,42 @@
+import test_tabs
+import ../helpers { enter, logged, open_with, totals }
+
+with test_tabs
+
+test "a new match starts empty, and the old one is still there" {
+  tab = open_with("4 8 shot")
+  tab.click("New match")
+  expect tab.is_disabled("Start")
+  tab.type("Name of the match", " Cup final ")
+  tab.press("enter")
+  expect totals(tab) == "0 0 0 0" and tab.is_focused("Add a possession")
+  enter(tab, "7 9 goal")
+
+  tab.reload()
+  expect logged(tab) == ["7 9 goal"]
+  tab.click("Match: Cup final")
+  tab.click("Rovers")
+  expect logged(tab) == ["4 8 shot"]
+}
+
+test "a match can be renamed" {
+  tab = open_with("4 8 shot")
+  tab.click("Match: Rovers")
+  tab.click("Rename this match")
+  tab.type("Name of the match", "United")
+  tab.click("Rename")
+  expect tab.is_visible("Match: United") and logged(tab) == ["4 8 shot"]
+}
+
+test "deleting the only match asks first, leaves an empty one, and can be undone" {
+  tab = open_with("4 8 shot")
+  tab.click("Match: Rovers")
+  tab.click("Delete this match")
+  tab.press("escape")
+  tab.click("Match: Rovers")
+  tab.click("Delete this match")
+  tab.click("Delete")
+  expect tab.is_visible("Match: My match") and totals(tab) == "0 0 0 0"
+  tab.click("Undo")
+  expect logged(tab) == ["4 8 shot"]
+}
