@@ -3,6 +3,8 @@ import json { Json }
 import ./possession { Possession }
 import ./sample
 
+const default_name = "My match"
+
 pub data Match { key id: Int, name: Text, possessions: List<Possession> = [] }
 
 pub data Season { matches: List<Match>, open: Int, next_id: Int } where 0 <= open < matches.size
@@ -22,6 +24,7 @@ pub type Change =
   | add(Possession)
   | correct(index: Int, seen: Possession, corrected: Possession)
   | remove(index: Int, seen: Possession)
+  | rewrite(id: Int, possessions: List<Possession>)
   | rename(Text)
   | start(Text)
   | delete(id: Int)
@@ -36,6 +39,7 @@ pub fn Season.apply(edit self, change: Change) {
     :remove(index, seen) => {
       if @still_has(index, seen) { _ = @matches[@open].possessions.remove(index) }
     }
+    :rewrite(id, possessions) => @rewrite(id, possessions)
     :rename(name) => @matches[@open].name = name
     :start(name) => @start(name)
     :delete(id) => @delete(id)
@@ -47,6 +51,13 @@ fn Season.still_has(self, index: Int, seen: Possession) -> Bool {
   @matches[@open].possessions.get(index) == seen
 }
 
+// If another tab has deleted the match, the possessions go into a new one.
+fn Season.rewrite(edit self, id: Int, possessions: [Possession]) {
+  @switch_to(id)
+  if @matches[@open].id != id { @start(default_name) }
+  @matches[@open].possessions = possessions
+}
+
 fn Season.start(edit self, name: Str) {
   @matches.push(Match { id: @next_id, name })
   @next_id += 1
@@ -56,7 +67,7 @@ fn Season.start(edit self, name: Str) {
 // There's always a match to type into, so deleting the last one starts another.
 fn Season.delete(edit self, id: Int) {
   index = @matches.find_where(listed => listed.id == id) else return
-  if @matches.size == 1 { @start("My match") }
+  if @matches.size == 1 { @start(default_name) }
   @open = @matches.size - 2
   _ = @matches.remove(index)
 }

@@ -5,11 +5,16 @@ import ../rules/possession { Possession }
 import ../state/matches
 import ./chain { Chain }
 import ./icon_button { IconButton }
+import ./text_editor { TextEditor }
 
 pub view PossessionLog() {
+  var is_editing = false
+
+  if @is_editing { <TextEditor on.close={@is_editing = false}/> }
   <section class="panel log" aria-label="Possessions">
     <header>
       <h2>"Possessions"</h2>
+      <button class="ghost small" on.click={@is_editing = true}>"Edit as text"</button>
       <IconButton
         label="Undo"
         icon={icons.undo_2}

@@ -1,0 +1,4 @@
+form {
+  --code-min-height: 12rem;
+  --code-max-height: 50dvh;
+}

@@ -1,0 +1,54 @@
+// The whole match as text, for pasting in notes from the touchline, or copying it out to keep.
+import extra/code_view { CodeField, Mark }
+import widgets/dialog
+import ../rules/notation { BadLine }
+import ../state/matches
+
+pub view TextEditor(on.close) {
+  var opened = matches.current
+  var text = notation.write_lines(matches.possessions)
+  var bad_line: BadLine? = none
+  var marks: List<Mark> = []
+
+  live is_outdated = not matches.all.has(@opened)
+
+  task forget_mistake {
+    restart on @text
+
+    @bad_line = none
+    @marks = []
+  }
+
+  fn save() {
+    possessions = notation.parse_lines(@text) catch bad {
+      @marks = [Mark { line: bad.number, start: 0, end: @text.lines()[bad.number - 1].size }]
+      @bad_line = bad
+      return
+    }
+
+    matches.apply(:rewrite(@opened.id, possessions))
+    on.close()
+  }
+
+  <dialog.AlertDialog aria-label="Edit as text" on.close={on.close()}>
+    <form on.submit={save()}>
+      <h2>{@opened.name}</h2>
+      <p class="hint">
+        "One possession on each line, such as 4 8 10 shot. Paste in your notes, or copy these to keep."
+      </p>
+      <CodeField aria-label="All possessions" value={edit @text} marks={@marks}/>
+      if @bad_line is some(bad) {
+        <p class="mistake" role="alert">"Line {bad.number}: {bad.mistake.advice()}"</p>
+      }
+      if @is_outdated {
+        <p class="mistake" role="alert">
+          "Another tab has changed this match. Saving replaces its possessions."
+        </p>
+      }
+      <footer>
+        <button type="button" on.click={on.close()}>"Cancel"</button>
+        <button class="primary">"Save"</button>
+      </footer>
+    </form>
+  </dialog.AlertDialog>
+}

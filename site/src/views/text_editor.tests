@@ -1,0 +1,35 @@
+import test_tabs { open_tab, role }
+import ../helpers { enter, logged, open_with }
+
+with test_tabs
+
+test "pasted notes replace the match, but only once every line can be read" {
+  tab = open_with("4 8 shot\n9 goal")
+  tab.click("Edit as text")
+  expect tab.value("All possessions") == "4 8 shot\n9 goal"
+  tab.type("All possessions", "1-2-3 x\n\n7 7 s")
+  tab.click("Save")
+  expect tab.texts(role(:alert)) == ["Line 3: 7 can’t pass to 7. Type a dribble as one touch."]
+
+  tab.type("All possessions", "1-2-3 x\n\n7 9 s")
+  expect tab.count(role(:alert)) == 0
+  tab.click("Save")
+  expect logged(tab) == ["7 9 shot", "1 2 3 loss"]
+  tab.click("Undo")
+  expect logged(tab) == ["9 goal", "4 8 shot"]
+}
+
+test "Cancel keeps the match as it was" {
+  tab = open_with("4 8 shot")
+  tab.click("Edit as text")
+  tab.type("All possessions", "")
+  tab.click("Cancel")
+  expect logged(tab) == ["4 8 shot"]
+}
+
+test "the editor warns before it overwrites another tab's work" {
+  (first, second) = (open_with("4 8 shot"), open_tab("/"))
+  first.click("Edit as text")
+  enter(second, "7 9 goal")
+  expect first.has_text(role(:alert), "Another tab has changed this match.")
+}
