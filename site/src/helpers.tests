@@ -5,9 +5,14 @@ import ./rules/notation
 import ./rules/season { Match, Season }
 
 // Opens the page with one saved match, which has these lines.
-pub fn open_with(lines: Str) -> BrowserTab {
+pub fn open_with(lines: Str, on_phone: Bool = false) -> BrowserTab {
   only = Match { id: 7, name: "Rovers", possessions: notation.parse_lines(lines) }
   tab = open_blank_tab()
+  if on_phone {
+    tab.resize(390, 800)
+    tab.add_touch_screen()
+  }
+
   tab.store(:local, "season", json.encode(Season { matches: [only], open: 0, next_id: 8 }))
   tab.visit("/")
   tab

@@ -1,5 +1,6 @@
 // Where each player stands. The team attacks up the page.
 import ../rules/possession { Shirt }
+import ../rules/season { Placement }
 import ./geometry { Arc, Point }
 
 pub const pitch_width = 680.0
@@ -8,14 +9,23 @@ pub const pitch_height = 860.0
 pub type Formation { pub readonly spots: Map<Shirt, Point> }
 
 // Places players in the order that they appear, so that a new possession never moves anyone.
-pub fn Formation.new(shirts: [Shirt]) -> Formation {
+pub fn Formation.new(shirts: [Shirt], placements: [Placement] = []) -> Formation {
   var spots = Map<Shirt, Point>(), spares_taken = 0
   for shirt in Set.of(shirts) {
     spots[shirt] = usual_spot(shirt) else spare_spot(spares_taken)
     if usual_spot(shirt) is none { spares_taken += 1 }
   }
 
+  for placed in placements {
+    if spots.has(placed.shirt) { spots[placed.shirt] = Point(F64(placed.x), F64(placed.y)) }
+  }
+
   Formation { spots }
+}
+
+// Keeps a player inside the lines.
+pub fn placement_at(shirt: Shirt, point: Point) -> Placement {
+  Placement { shirt, x: point.x.to_int_clamped(45, 635), y: point.y.to_int_clamped(45, 795) }
 }
 
 pub fn Formation.spot(self, shirt: Shirt) -> Point {

@@ -9,6 +9,8 @@ pub fn Point.toward(self, goal: Point, part: F64) -> Point {
   Point(@x + (goal.x - @x) * part, @y + (goal.y - @y) * part)
 }
 
+pub fn Point.moved(self, across: F64, down: F64) -> Point { Point(@x + across, @y + down) }
+pub fn Point.distance(self, other: Point) -> F64 { (other.x - @x).hypot(other.y - @y) }
 pub fn Point.svg(self) -> Text { "{@x.to_fixed(1)} {@y.to_fixed(1)}" }
 
 // Runs from 0 to 1 as `part` does, but starts and stops gently.

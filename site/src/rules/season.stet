@@ -1,14 +1,23 @@
 // All that's saved: the coach's matches, and which of them is open.
 import json { Json }
-import ./possession { Possession }
+import ./possession { Possession, Shirt }
 import ./sample
 
 const default_name = "My match"
 
-pub data Match { key id: Int, name: Text, possessions: List<Possession> = [] }
+// Where the coach has put a player, in the units of the pitch's drawing.
+pub data Placement { shirt: Shirt, x: Int, y: Int }
+
+pub data Match {
+  key id: Int,
+  name: Text,
+  possessions: List<Possession> = [],
+  placements: List<Placement> = [],
+}
 
 pub data Season { matches: List<Match>, open: Int, next_id: Int } where 0 <= open < matches.size
 
+pub Placement is Json
 pub Match is Json
 pub Season is Json
 
@@ -25,6 +34,7 @@ pub type Change =
   | correct(index: Int, seen: Possession, corrected: Possession)
   | remove(index: Int, seen: Possession)
   | rewrite(id: Int, possessions: List<Possession>)
+  | place(Placement)
   | rename(Text)
   | start(Text)
   | delete(id: Int)
@@ -40,6 +50,10 @@ pub fn Season.apply(edit self, change: Change) {
       if @still_has(index, seen) { _ = @matches[@open].possessions.remove(index) }
     }
     :rewrite(id, possessions) => @rewrite(id, possessions)
+    :place(placement) => {
+      @matches[@open].placements.retain(other => other.shirt != placement.shirt)
+      @matches[@open].placements.push(placement)
+    }
     :rename(name) => @matches[@open].name = name
     :start(name) => @start(name)
     :delete(id) => @delete(id)
@@ -58,8 +72,9 @@ fn Season.rewrite(edit self, id: Int, possessions: [Possession]) {
   @matches[@open].possessions = possessions
 }
 
+// It's usually the same team, so the players start where the coach last had them.
 fn Season.start(edit self, name: Str) {
-  @matches.push(Match { id: @next_id, name })
+  @matches.push(Match { id: @next_id, name, placements: @matches[@open].placements })
   @next_id += 1
   @open = @matches.size - 1
 }

@@ -1,7 +1,6 @@
 // The saved matches, and what's worked out from the one that's open.
 import storage
 import extra/undo
-import ../drawing/formation { Formation }
 import ../rules/season { Change, Season }
 import ../rules/web { weave }
 
@@ -14,7 +13,6 @@ pub live all = @saved.value.matches
 pub live current = @saved.value.open_match()
 pub live possessions = @current.possessions
 pub live links = weave(@possessions)
-pub live lineup = Formation(@possessions.flat_map(possession => possession.shirts))
 
 pub live can_undo = @history.can_undo()
 pub live can_redo = @history.can_redo()

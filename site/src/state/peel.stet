@@ -4,9 +4,9 @@ import ../drawing/figure { most_figures }
 import ../drawing/flight { Piece, takeoff }
 import ../drawing/formation { pitch_width }
 import ../drawing/geometry { Point }
-import ./matches
 import ./motion
 import ./sorting
+import ./team
 
 const seconds_to_peel = 4.2
 const seconds_to_weave = 1.4
@@ -45,7 +45,7 @@ fn measure_pieces() -> List<Piece> {
   for position, row in sorting.rows {
     for column, instance in row.instances.first_items(most_figures) {
       slot = page.rect("#figure-{position}-{column}") else continue
-      spots = matches.lineup.spots_of(instance.shirts)
+      spots = team.lineup.spots_of(instance.shirts)
       measured.push(Piece {
         from: spots.map(spot => in_sky(spot, pitch_width, pitch, sky)),
         to: figure.stops(row.shape).map(stop => in_sky(stop, figure.side, slot, sky)),

@@ -3,6 +3,7 @@ import ../drawing/clip { Clip }
 import ./matches
 import ./motion
 import ./sorting
+import ./team
 
 pub var position = 0
 pub var is_playing = false
@@ -12,7 +13,7 @@ var is_animated = true
 pub live instances = sorting.chosen_row?.instances else []
 
 pub live showing = @instances.get(@position).map(instance => {
-  Clip(instance, matches.possessions[instance.possession], matches.lineup)
+  Clip(instance, matches.possessions[instance.possession], team.lineup)
 })
 
 live length = @showing?.length() else 0.0

@@ -14,6 +14,7 @@ svg {
   width: 100%;
   height: 100%;
   pointer-events: none;
+  touch-action: none;
   will-change: opacity;
 }
 

@@ -1,6 +1,6 @@
 // The pitch is a stack of drawings, so that what moves never makes the browser blur the glow again.
 import ../drawing/formation { pitch_height, pitch_width }
-import ../state/matches
+import ../state/team
 import ../state/peel
 import ../state/sorting
 import ./traces { Traces }
@@ -10,7 +10,12 @@ import ./players { Players }
 import ./threads { Glow, Threads }
 
 pub view Pitch() {
-  <div id="pitch">
+  fn drag(event: PointerEvent) {
+    scale = pitch_width / event.width
+    team.drag(event.id, event.dx * scale, event.dy * scale)
+  }
+
+  <div id="pitch" on.pointermove={drag(event)}>
     <Layer aria-hidden="true"><Markings/></Layer>
     <Layer class="glow" style.opacity={1.0 - peel.progress} aria-hidden="true"><Glow/></Layer>
     <Layer style.opacity={1.0 - 0.87 * peel.progress} role="img" aria-label="The passing web">
@@ -24,7 +29,7 @@ pub view Pitch() {
       <Players/>
       if replay.showing is some(clip) { <Captions clip={clip}/> }
     </Layer>
-    if matches.lineup.spots.size == 0 {
+    if team.lineup.spots.size == 0 {
       <p class="invitation">
         <strong>"The pitch is yours."</strong>
         "Type a possession such as 4 8 10 8 9 shot, and its players will take the field."

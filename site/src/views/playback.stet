@@ -1,7 +1,7 @@
 // Draws the clip that's being replayed on the pitch.
 import ../drawing/clip { Clip }
 import ../rules/shape { role_letter }
-import ../state/matches
+import ../state/team
 import ../state/replay
 import ./figures { Arrowhead }
 
@@ -25,7 +25,7 @@ pub view Kicks(clip: Clip) {
 // Tags each player with their letter in the shape, and says how the possession ended.
 pub view Captions(clip: Clip) {
   for role, shirt in Set.of(clip.instance.shirts).keys() key role {
-    <g class="role" data-shirt={shirt} transform="translate({matches.lineup.spot(shirt).svg()})">
+    <g class="role" data-shirt={shirt} transform="translate({team.lineup.spot(shirt).svg()})">
       <circle cx="-23" cy="-23" r="14"/>
       <text x="-23" y="-23">"{role_letter(role)}"</text>
     </g>

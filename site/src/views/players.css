@@ -27,3 +27,8 @@ text {
 [aria-pressed="true"] text {
   fill: var(--background);
 }
+
+/* A finger needs a larger target than the disc. */
+.reach {
+  fill: transparent;
+}

@@ -1,21 +1,52 @@
-import ../state/matches
+// The players, who can be chosen for the spotlight, and moved by dragging or the arrow keys.
+import ../drawing/geometry { Point }
+import ../rules/possession { Shirt }
 import ../state/spotlight
+import ../state/team
+
+table step_for(key: Str) -> (F64, F64)? {
+  "ArrowLeft"  => (-20.0, 0.0)
+  "ArrowRight" => (20.0, 0.0)
+  "ArrowUp"    => (0.0, -20.0)
+  "ArrowDown"  => (0.0, 20.0)
+  else         => none
+}
 
 pub view Players() {
-  for shirt, spot in matches.lineup.spots key shirt {
-    <g
-      class="player"
-      role="button"
-      tabindex="0"
-      aria-label="Player {shirt}"
-      aria-pressed={spotlight.player == shirt}
-      on.click={spotlight.toggle(shirt)}
-      on.keydown.enter={spotlight.toggle(shirt)}
-      on.keydown.space.prevent={spotlight.toggle(shirt)}
-      transform="translate({spot.svg()})"
-    >
-      <circle class="disc" r="23"/>
-      <text>"{shirt}"</text>
-    </g>
+  for shirt, spot in team.lineup.spots key shirt { <Player shirt={shirt} spot={spot}/> }
+}
+
+view Player(shirt: Shirt, spot: Point) {
+  fn press(event: KeyEvent) {
+    if step_for(event.key) is some((across, down)) {
+      team.nudge(shirt, across, down)
+    } else if event.key is "Enter" | " " {
+      spotlight.toggle(shirt)
+    } else {
+      return
+    }
+
+    event.prevent_default()
   }
+
+  // The empty on.pointermove captures the pointer. Its moves bubble to the pitch, which knows the
+  // scale.
+  <g
+    class="player"
+    role="button"
+    tabindex="0"
+    aria-label="Player {shirt}"
+    aria-pressed={spotlight.player == shirt}
+    transform="translate({spot.svg()})"
+    on.click={if event.click_count == 0 or not team.has_dragged { spotlight.toggle(shirt) }}
+    on.keydown={press(event)}
+    on.pointerdown={if event.button == 0 { team.pick_up(shirt, event.id) }}
+    on.pointermove={}
+    on.pointerup={team.put_down(event.id)}
+    on.pointercancel={team.let_go()}
+  >
+    <circle class="reach" r="38"/>
+    <circle class="disc" r="23"/>
+    <text>"{shirt}"</text>
+  </g>
 }

@@ -2,6 +2,7 @@
 import ../rules/web { Link }
 import ../state/matches
 import ../state/spotlight
+import ../state/team
 import ./figures { Arrowhead }
 
 // The floor keeps a match's first few passes from being drawn as its mightiest.
@@ -16,7 +17,7 @@ pub view Glow() {
     <path
       class="halo"
       class.left-out={is_left_out(link)}
-      d={matches.lineup.arc(link.from, link.to).path()}
+      d={team.lineup.arc(link.from, link.to).path()}
       stroke-width={3.0 + 14.0 * strength(passes)}
       opacity={0.3 + 0.55 * strength(passes)}
     />
@@ -33,7 +34,7 @@ pub view Threads() {
 view Counts() {
   for link, passes in matches.links key (link.from, link.to) {
     if is_left_out(link) { continue }
-    <g class="count" transform="translate({matches.lineup.arc(link.from, link.to).at(0.31).svg()})">
+    <g class="count" transform="translate({team.lineup.arc(link.from, link.to).at(0.31).svg()})">
       <rect x="-13" y="-11" width="26" height="22" rx="7"/>
       <text>"{passes}"</text>
     </g>
@@ -41,7 +42,7 @@ view Counts() {
 }
 
 view Thread(link: Link, passes: Int) {
-  live arc = matches.lineup.arc(link.from, link.to)
+  live arc = team.lineup.arc(link.from, link.to)
   live weight = strength(passes)
 
   <g

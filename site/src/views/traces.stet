@@ -1,7 +1,7 @@
 // Shows where on the pitch a shape was played, by laying all of its instances over each other.
 import ../drawing/geometry { path_through, pitch_bend }
 import ../rules/row { Row }
-import ../state/matches
+import ../state/team
 
 pub view Traces(row: Row) {
   // The gold lines are thinner and go on top, so that a link shows both of its outcomes.
@@ -9,7 +9,7 @@ pub view Traces(row: Row) {
     <path
       class="trace"
       class.scoring={instance.ending.is_shot}
-      d={path_through(matches.lineup.spots_of(instance.shirts), pitch_bend)}
+      d={path_through(team.lineup.spots_of(instance.shirts), pitch_bend)}
     />
   }
 }

@@ -1,0 +1,47 @@
+import test_tabs { BrowserTab, css }
+import ../helpers { open_with }
+
+with test_tabs
+
+fn spot_of_six(tab: BrowserTab) -> Text? { tab.attribute("Player 6", "transform") }
+
+// Moves the pointer to a point that's given in the pitch's own units.
+fn point(tab: BrowserTab, x: F64, y: F64) {
+  scale = tab.bounding_box(css("#pitch")).width / 680.0
+  tab.point_at(css("#pitch"), x * scale, y * scale)
+}
+
+test "a dragged player stays on the pitch, takes their links along, and is one step to undo" {
+  tab = open_with("1 6 loss")
+  point(tab, 340.0, 525.0)
+  tab.pointer_down()
+  point(tab, 200.0, 200.0)
+  point(tab, 5.0, 5.0)
+  tab.pointer_up()
+  point(tab, 300.0, 300.0)
+  expect spot_of_six(tab) == "translate(45.0 45.0)"
+  expect (tab.attribute(css(".thread .line"), "d") else "").ends_with(" 45.0 45.0")
+  expect tab.attribute("Player 6", "aria-pressed") == "false"
+
+  tab.click("Undo")
+  expect spot_of_six(tab) == "translate(340.0 525.0)" and tab.is_disabled("Undo")
+  tab.click("Player 6")
+  expect tab.attribute("Player 6", "aria-pressed") == "true" and tab.is_disabled("Undo")
+}
+
+test "the arrow keys move a player, who's still there after a reload" {
+  tab = open_with("1 6 loss")
+  tab.press_in("Player 6", "left")
+  tab.press("up")
+  tab.reload()
+  expect spot_of_six(tab) == "translate(320.0 505.0)"
+}
+
+test "a finger drags a player, and doesn't scroll the page" {
+  tab = open_with("1 6 loss", on_phone: true)
+  tab.finger_down("Player 6", 20.0, 20.0)
+  tab.finger_move(css("#pitch"), 170.0, 100.0)
+  tab.finger_move(css("#pitch"), 2.0, 2.0)
+  tab.finger_up()
+  expect spot_of_six(tab) == "translate(45.0 45.0)"
+}
