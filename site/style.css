@@ -2,16 +2,16 @@
 
 @palette { color: #2cc9dd; gray: cool }
 
-/* The page is a night match whatever the device prefers, since a glow needs the dark. */
+/* The page is a night match whatever the device prefers, since a glow needs the dark. Only paper is light. */
 :root {
   color-scheme: dark;
   --radius: 10px;
-  --background: #050b12;
-  --card: #0b1520;
-  --popover: #122130;
-  --secondary: #182a3b;
-  --muted: #182a3b;
-  --accent: #1c3246;
+  --background: light-dark(white, #050b12);
+  --card: light-dark(white, #0b1520);
+  --popover: light-dark(white, #122130);
+  --secondary: light-dark(white, #182a3b);
+  --muted: light-dark(white, #182a3b);
+  --accent: light-dark(white, #1c3246);
   --border: #1c3042;
   --raised: #122130;
   --edge: #1c3042;

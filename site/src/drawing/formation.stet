@@ -78,7 +78,6 @@ test "a hundred players each get their own spot on the pitch" {
 }
 
 test "newcomers move nobody" (early: List<Shirt>, late: List<Shirt>) {
-  for shirt in early {
-    expect Formation(early + late).spot(shirt) == Formation(early).spot(shirt)
-  }
+  (before, after) = (Formation(early), Formation(early + late))
+  expect after.spots_of(early) == before.spots_of(early)
 }

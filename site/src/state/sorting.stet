@@ -31,11 +31,11 @@ pub fn toggle() {
 }
 
 // The rows are still in view while they weave back, and choosing one then keeps them.
-pub fn choose(wanted: Shape?) {
+pub fn choose(take wanted: Shape?) {
   @chosen = wanted
   @previewed = none
-  if wanted is not none { @is_sorted = true }
+  if @chosen is not none { @is_sorted = true }
 }
 
-pub fn preview(wanted: Shape?) { @previewed = wanted }
+pub fn preview(take wanted: Shape?) { @previewed = wanted }
 pub fn rank_by(wanted: Order) { @order = wanted }
