@@ -50,7 +50,7 @@ pub fn arcs_through(stops: [Point], bend: F64) -> List<Arc> {
   for i in 1..stops.size {
     (from, to) = (stops[i - 1], stops[i])
     repeats = arcs.count(arc => arc.from == from and arc.to == to)
-    arcs.push(Arc { from, to, bend: bend * (1.0 + 1.2 * F64(repeats)) })
+    arcs.push(Arc { from, to, bend: bend * (1.0 + 1.2 * F64(repeats).sqrt()) })
   }
 
   arcs

@@ -70,6 +70,17 @@ pub fn parse(line: Str, pressed: Ending? = none) -> Possession fails Mistake {
   Possession { shirts, ending: ending else pressed else fail Mistake.no_ending }
 }
 
+// The shirts in a line that's still being typed. It overlooks mistakes, since "1 1" may be on its
+// way to "1 10".
+pub fn shirts_so_far(line: Str) -> List<Shirt> {
+  var shirts = List<Shirt>()
+  for word in words_of(line) {
+    if shirt_named(word) is some(shirt) and shirts.last() != shirt { shirts.push(shirt) }
+  }
+
+  shirts
+}
+
 pub fn write(possession: Possession) -> Text {
   "{write_shirts(possession.shirts, " ")} {possession.ending.name}"
 }

@@ -29,3 +29,5 @@ test "what's written reads back the same" (plays: List<Play>) {
 test "any text is either read or refused with advice" (line: Text) {
   _ = parse(line) catch mistake { expect not mistake.advice().is_empty() }
 }
+
+expect shirts_so_far("4 1 1") == [4, 1] and shirts_so_far("4 1 10 sh") == [4, 1, 10]

@@ -14,6 +14,9 @@ var grip: Grip? = none
 // This stays true until the next press, so that the click at the end of a drag can be ignored.
 pub var has_dragged = false
 
+// The shirts of the possession that's being typed, who take the field at once.
+pub var draft: List<Shirt> = []
+
 live carried = if @grip is some(held) and @has_dragged {
   [placement_at(held.shirt, held.now)].list()
 } else {
@@ -22,7 +25,9 @@ live carried = if @grip is some(held) and @has_dragged {
 
 live shirts = Set.of(matches.possessions.flat_map(play => play.shirts)).keys()
 
-pub live lineup = Formation(@shirts, placements: matches.current.placements + @carried)
+pub live lineup = Formation(@shirts + @draft, placements: matches.current.placements + @carried)
+
+pub fn sketch(take typed: List<Shirt>) { @draft = typed }
 
 pub fn pick_up(shirt: Shirt, pointer: Int) {
   spot = @lineup.spot(shirt)

@@ -2,10 +2,17 @@
 import ../rules/notation { Mistake }
 import ../rules/possession { Ending }
 import ../state/matches
+import ../state/team
 
 pub view Entry() {
   var line = ""
   var mistake: Mistake? = none
+
+  task sketch {
+    restart on @line
+
+    team.sketch(notation.shirts_so_far(@line))
+  }
 
   fn add(ending: Ending?) {
     possession = notation.parse(@line, pressed: ending) catch refusal {

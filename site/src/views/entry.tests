@@ -57,3 +57,12 @@ test "two tabs that are typed in together both keep their possessions" {
   second.click("Shot")
   expect totals(first) == "2 3 1 0" and totals(second) == "2 3 1 0"
 }
+
+test "a half-typed possession is sketched on the pitch, but counts for nothing" {
+  tab = open_with("")
+  tab.type("Add a possession", "1 6")
+  expect tab.attribute(css(".draft path"), "d") == "M340.0 780.0Q296.6 652.5 340.0 525.0"
+  expect totals(tab) == "0 0 0 0" and tab.count(css(".thread")) == 0
+  tab.type("Add a possession", "")
+  expect tab.count(css(".player")) == 0 and tab.is_visible("The pitch is yours.")
+}

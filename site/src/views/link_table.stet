@@ -37,7 +37,9 @@ pub view LinkTable() {
       <h2>"Who passes to whom"</h2>
     }
   </header>
-  <p class="hint">"Each spark in the web is one pass. Choose a player to see just theirs."</p>
+  <p class="hint">
+    "Each spark in the web is one pass. Choose a player to see just theirs, or drag them to where they really play."
+  </p>
   <data_table.Table class="links" table={@table} label="Links" empty="No passes yet." cards={false}>
     view cell(line, field) {
       if field == "passes" {

@@ -5,6 +5,7 @@ import ../state/peel
 import ../state/sorting
 import ./traces { Traces }
 import ../state/replay
+import ./draft { Draft }
 import ./playback { Captions, Kicks }
 import ./players { Players }
 import ./threads { Glow, Threads }
@@ -26,6 +27,7 @@ pub view Pitch() {
     }
     <Layer role="group" aria-label="Players">
       if replay.showing is some(clip) { <Kicks clip={clip}/> }
+      <Draft/>
       <Players/>
       if replay.showing is some(clip) { <Captions clip={clip}/> }
     </Layer>
