@@ -12,6 +12,7 @@ pub view LinkTable() {
   live lines = matches.links
     .map((link, passes) => Line { from: link.from, to: link.to, passes })
     .filter(line => not spotlight.leaves_out([line.from, line.to]))
+    .sorted_by(line => (line.from, line.to))
   live busiest = matches.links.values().max() else 1
   live columns = [
     data_table.column("from", "From", width: 84),
@@ -22,7 +23,7 @@ pub view LinkTable() {
     @lines,
     line => "{line.from}>{line.to}",
     @columns,
-    default_sort: "-passes,from,to",
+    default_sort: "-passes",
     is_paged: false,
   )
 

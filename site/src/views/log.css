@@ -32,7 +32,9 @@ li:hover {
 }
 
 .number {
-  min-width: 2ch;
+  min-width: 2.5ch;
+  color: var(--loss);
+  font-size: 0.6875rem;
   text-align: end;
 }
 
@@ -46,7 +48,7 @@ form p {
 }
 
 li:not(:hover, :focus-within) .actions {
-  opacity: 0.45;
+  opacity: 0.6;
 }
 
 @media (width < 1100px) {

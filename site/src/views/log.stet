@@ -44,7 +44,7 @@ view Line(index: Int, possession: Possession) {
   var is_correcting = false
 
   <li>
-    <span class="hint number">"{index + 1}"</span>
+    <span class="hint number">"{index + 1}."</span>
     if @is_correcting {
       <Correction index={index} possession={possession} on.close={@is_correcting = false}/>
     } else {

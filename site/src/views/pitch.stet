@@ -11,6 +11,11 @@ import ./players { Players }
 import ./threads { Glow, Threads }
 
 pub view Pitch() {
+  live traced = sorting.chosen_row else sorting.previewed_row
+
+  // A ghost of the web stays after the peel, and fades further to make way for a shape.
+  live fading = if @traced is none { 0.65 } else { 0.88 }
+
   fn drag(event: PointerEvent) {
     scale = pitch_width / event.width
     team.drag(event.id, event.dx * scale, event.dy * scale)
@@ -19,10 +24,10 @@ pub view Pitch() {
   <div id="pitch" on.pointermove={drag(event)}>
     <Layer aria-hidden="true"><Markings/></Layer>
     <Layer class="glow" style.opacity={1.0 - peel.progress} aria-hidden="true"><Glow/></Layer>
-    <Layer style.opacity={1.0 - 0.87 * peel.progress} role="img" aria-label="The passing web">
+    <Layer style.opacity={1.0 - @fading * peel.progress} role="img" aria-label="The passing web">
       <Threads/>
     </Layer>
-    if (sorting.chosen_row else sorting.previewed_row) is some(row) {
+    if @traced is some(row) {
       <Layer class.faint={replay.showing is not none} aria-hidden="true"><Traces row={row}/></Layer>
     }
     <Layer role="group" aria-label="Players">

@@ -44,7 +44,7 @@ pub view ShapeReport(row: Row) {
   <p class="hint context">
     "Played in {row.possession_count().with_noun("possession", "possessions")}."
     if @rate.shots > 0 {
-      " The shot came with no further pass in {row.immediate_shots()} of the {@rate.shots}."
+      " The very next kick was the shot {row.immediate_shots().with_noun("time", "times")}."
     }
     if row.possession_count() < enough_possessions {
       " That’s too few possessions to read much into."

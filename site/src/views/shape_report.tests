@@ -13,7 +13,7 @@ test "choosing a shape reports how often a shot followed, against its peers" {
   expect tab.attribute(css(".own .fill"), "style") == "width: 75%;"
   expect tab.texts(css(".habits li")) == ["4 › 5 › 4 ×2"]
   expect tab.has_text(css(".context"), "Played in 3 possessions.")
-  expect tab.has_text(css(".context"), "no further pass in 2 of the 3. That’s too few")
+  expect tab.has_text(css(".context"), "next kick was the shot 2 times. That’s too few")
 
   tab.click("All shapes")
   expect tab.is_focused("Replay Return pass")

@@ -15,7 +15,7 @@ pub view Signature() {
       <h2><small>"Signature move "</small>{name_of(best.shape)}</h2>
       <p class="hint">
         "A shot followed " <b>"{best.rate().shots} of {best.rate().played}"</b>
-        " times. No shape that brings the ball back led to more."
+        " times, the highest count of any shape that brings the ball back."
       </p>
       <button class="small" on.click={open_report(best.shape)}>
         <Icon name={icons.play}/>"Watch it"
