@@ -18,7 +18,7 @@ view Page() {
     <Masthead/>
     <Entry/>
     <section class="stage" aria-label="Pitch"><Pitch/><Controls/></section>
-    <section class="panel findings" aria-label="Findings">
+    <section class="panel findings" aria-label="Findings" on.scroll={peel.aim_again()}>
       if sorting.chosen_row is some(row) {
         <ShapeReport row={row}/>
       } else if peel.shows_rows {

@@ -1,4 +1,5 @@
 import test_tabs { css, open_tab }
+import ./helpers { open_with }
 
 with test_tabs
 
@@ -6,4 +7,44 @@ test "the first visit shows the sample's web" {
   tab = open_tab("/")
   expect tab.texts(css(".total dd")) == ["32", "116", "13", "3"]
   expect tab.count(css(".player")) == 11
+}
+
+// These counts were worked out from the sample's text by a separate program.
+test "the sample sorts into the rows that it should" {
+  tab = open_tab("/")
+  tab.click("Sort into shapes")
+  expect tab.texts(css(".shape .title")).map(title => title.replace("shot followed ", "")) == [
+    "Return pass ×18 17%",
+    "Return and release ×13 15%",
+    "Triangle ×12 83%",
+    "Feed and return ×9 11%",
+    "Up, back and through ×6 17%",
+    "Feed the triangle ×5 100%",
+    "Triangle and out ×3 100%",
+    "Diamond ×3 33%",
+    "Carousel ×2 100%",
+    "Triangle and back ×2 50%",
+    "Ping-pong ×2 0%",
+    "Ping-pong and out ×2 0%",
+    "Relay ×67 55%",
+    "Chain of four ×20 75%",
+    "Chain of five ×4 100%",
+  ]
+}
+
+test "each screen fits a phone, even with a very long possession" {
+  tab = open_with("4 8 10 23 8 10 ".repeat(5) + "goal", on_phone: true)
+  expect not tab.overflows_horizontally(css("html"))
+  for button in ["Sort into shapes", "Replay Triangle"] {
+    tab.click(button)
+    expect not tab.overflows_horizontally(css("html"))
+    expect not tab.overflows_horizontally(css(".findings"))
+  }
+}
+
+test "random use never breaks the page" {
+  set_time_limit(120s)
+  tab = open_with("4 8 4 9 shot\n7 9 7 4 loss")
+  if each(true, false) { tab.click("Watch it") }
+  tab.run_random_steps(60)
 }

@@ -20,7 +20,7 @@ pub live shows_rows = sorting.is_sorted or @progress > 0.0
 
 // A change of mind halfway turns the pieces around where they are.
 task fly {
-  restart on @destination
+  restart on @destination, sorting.rows
 
   if @progress != @destination and motion.is_welcome() {
     await next_draw()
@@ -35,6 +35,11 @@ task fly {
 
   @progress = @destination
   @pieces = []
+}
+
+// The rows can be scrolled while pieces are on their way to them.
+pub fn aim_again() {
+  if not @pieces.is_empty() { @pieces = measure_pieces() }
 }
 
 // The browser lays out the rows, so each figure's place has to be read back from the page.

@@ -16,7 +16,7 @@ pub live rows =
   ranked(recurring(@combinations), @order).sorted_by(found => not found.shape.comes_back())
 
 pub live chosen_row = @rows.first_where(found => found.shape == @chosen)
-pub live previewed_row = @rows.first_where(found => found.shape == @previewed)
+pub live previewed_row = @rows.first_where(found => @is_sorted and found.shape == @previewed)
 
 // Otherwise a shape that stopped recurring would reopen by itself when it next recurred.
 task forget_lost_shape {

@@ -32,6 +32,7 @@ ul {
   position: static;
   font-weight: 700;
   text-align: start;
+  white-space: normal;
 }
 
 /* This makes the whole row a part of its button. */
@@ -49,8 +50,9 @@ ul {
 
 .title {
   display: flex;
+  flex-wrap: wrap;
   align-items: baseline;
-  gap: 0.4rem;
+  gap: 0 0.4rem;
 }
 
 .rate {

@@ -1,5 +1,5 @@
 import test_tabs { css, wait }
-import ../helpers { open_with }
+import ../helpers { open_sorted, open_with }
 
 with test_tabs
 
@@ -36,4 +36,12 @@ test "someone who asks for less motion gets the rows at once" {
   tab.set_reduced_motion(true)
   tab.click("Sort into shapes")
   expect tab.count(css(".figure:not(.awaited)")) == 2
+}
+
+test "a row that's pointed at as it weaves back leaves no trace on the web" {
+  tab = open_sorted(lines)
+  tab.click("Weave back into the web")
+  tab.hover("Replay Return pass")
+  wait(2s)
+  expect tab.count(css(".trace")) == 0
 }
