@@ -2,6 +2,7 @@
 import ../drawing/figure { most_figures }
 import ../drawing/flight { has_landed }
 import ../state/peel
+import ../rules/combination { Combination }
 import ../rules/row { Order, Row }
 import ../rules/shape_names { name_of }
 import ../state/sorting
@@ -73,17 +74,24 @@ view ShapeRow(position: Int, row: Row) {
     </p>
     <div class="figures">
       for column, instance in row.instances.first_items(most_figures) key column {
-        <Figure
-          id="figure-{position}-{column}"
-          class.awaited={not has_landed(position, column, peel.progress)}
-          class.left-out={spotlight.leaves_out(instance.shirts)}
-          shape={row.shape}
-          ending={instance.ending}
-        />
+        <Landing position={position} column={column} instance={instance}/>
       }
       if row.instances.size > most_figures {
         <span class="hint">"and {row.instances.size - most_figures} more"</span>
       }
     </div>
   </li>
+}
+
+// This is a view of its own so that a figure is redrawn when it lands, and not on every frame.
+view Landing(position: Int, column: Int, instance: Combination) {
+  live is_awaited = not has_landed(position, column, peel.progress)
+
+  <Figure
+    id="figure-{position}-{column}"
+    class.awaited={@is_awaited}
+    class.left-out={spotlight.leaves_out(instance.shirts)}
+    shape={instance.shape()}
+    ending={instance.ending}
+  />
 }
