@@ -8,7 +8,10 @@ import ./figures { Arrowhead }
 // The floor keeps a match's first few passes from being drawn as its mightiest.
 live busiest = max(matches.links.values().max() else 0, 5)
 
-fn strength(passes: Int) -> F64 { F64(passes) / F64(@busiest) }
+// A crowded web would be one bright blot, so there the middling links give way to the busiest.
+live contrast = (F64(matches.links.values().sum()) / F64(@busiest) / 16.0).clamp(1.0, 4.0)
+
+fn strength(passes: Int) -> F64 { (F64(passes) / F64(@busiest)).pow(@contrast) }
 
 fn is_left_out(link: Link) -> Bool { spotlight.leaves_out([link.from, link.to]) }
 
