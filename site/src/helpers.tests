@@ -41,3 +41,10 @@ pub fn open_sorted(lines: Str) -> BrowserTab {
   tab.set_reduced_motion(false)
   tab
 }
+
+// Where each arc of a drawn path ends, such as "340.0 525.0".
+pub fn arc_ends(tab: BrowserTab, selector: Str) -> List<Text> {
+  path = tab.attribute(css(selector), "d") else ""
+  arcs = path.split('M').list().filter(arc => not arc.is_empty())
+  arcs.map(arc => arc.words().list().last_items(2).map(word => Text(word)).join(" "))
+}

@@ -10,7 +10,10 @@ fn cells(tab: BrowserTab) -> List<Text> {
 }
 
 test "the table lists each directed link, with the busiest first" {
-  expect cells(open_with(lines)) == ["4 8 3", "7 9 2", "8 4 1", "9 4 1", "9 7 1"]
+  tab = open_with(lines)
+  expect tab.count(css(".thread-bar[style*='80%']")) == 1
+  expect tab.count(css(".thread-bar[style*='26%']")) == 3
+  expect cells(tab) == ["4 8 3", "7 9 2", "8 4 1", "9 4 1", "9 7 1"]
 }
 
 test "choosing a player picks out their links, and choosing them again lets go" {

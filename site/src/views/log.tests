@@ -53,3 +53,10 @@ test "Undo can't erase what another tab added" {
   enter(second, "7 9 shot")
   expect first.is_disabled("Undo")
 }
+
+test "a double click removes only one possession" {
+  tab = open_with(three)
+  tab.resize(1360, 820)
+  tab.double_click("Remove possession 3")
+  expect logged(tab) == ["4 8 9 loss", "4 8 shot"]
+}

@@ -1,5 +1,5 @@
 import test_tabs { BrowserTab, css, wait }
-import ../helpers { open_sorted }
+import ../helpers { arc_ends, open_sorted }
 
 with test_tabs
 
@@ -22,6 +22,7 @@ test "every instance is replayed in turn with its own ending, and then the repla
   expect tab.texts(css(".caption .picked")) == ["4", "5", "4"]
   expect tab.texts(css(".role[data-shirt='5']")) == ["B"]
   expect tab.count(css(".kick.combination")) == 2 and tab.count(css(".kick")) == 4
+  expect arc_ends(tab, ".follow_up .line") == ["340.0 170.0"]  // That's where 9 stands.
 
   wait(2800ms)
   expect caption(tab) == "2 of 3 · possession 3" and outcome(tab) == "Loss"

@@ -1,5 +1,5 @@
 import test_tabs { css }
-import ../helpers { enter, open_sorted }
+import ../helpers { arc_ends, enter, open_sorted }
 
 with test_tabs
 
@@ -23,6 +23,7 @@ test "pointing at a row traces its instances on the pitch" {
   tab = open_sorted(lines)
   tab.hover("Replay Relay")
   expect tab.count(css(".trace")) == 3 and tab.count(css(".trace.scoring")) == 1
+  expect arc_ends(tab, ".trace.scoring") == ["585.0 580.0", "95.0 580.0"]  // To 2, and then 3.
   tab.hover("Most played")
   expect tab.count(css(".trace")) == 0
 }

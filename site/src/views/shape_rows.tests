@@ -1,5 +1,5 @@
 import test_tabs { BrowserTab, css }
-import ../helpers { enter, open_sorted }
+import ../helpers { arc_ends, enter, open_sorted }
 
 with test_tabs
 
@@ -16,6 +16,7 @@ test "rows count each shape, whoever played it, and how often a shot followed" {
   ]
   expect tab.count(css("[data-shape=ABA] .figure")) == 3
   expect tab.count(css("[data-shape=ABA] .figure.scoring")) == 1
+  expect arc_ends(tab, "#figure-1-0 path:not(.dots)") == ["20.0 6.0", "35.0 31.0", "5.0 31.0"]
 
   tab.click("Best shot rate")
   expect titles(tab)[0] == "Triangle ×2 shot followed 50%"
