@@ -1,12 +1,12 @@
 // Sorts combinations into a row for each shape that recurs, and counts the shots that followed.
 import ./combination { Combination }
 import ./possession { Shirt }
-import ./shape { Shape }
+import ./shape { Shape, shape_of }
 
 pub data Row { shape: Shape, instances: List<Combination> }
 
 spec fn recurs(shape: Shape, combinations: [Combination]) -> Bool {
-  combinations.count(found => found.shape() == shape) >= 2
+  combinations.count(found => shape_of(found.shirts) == shape) >= 2
 }
 
 spec fn has_row(rows: [Row], shape: Shape) -> Bool {
@@ -16,7 +16,7 @@ spec fn has_row(rows: [Row], shape: Shape) -> Bool {
 pub fn recurring(combinations: [Combination]) -> List<Row> {
   // A row holds every instance of its shape and nothing else, in the order of play.
   claim every row in result {
-    row.instances == combinations.filter(found => found.shape() == row.shape)
+    row.instances == combinations.filter(found => shape_of(found.shirts) == row.shape)
   }
 
   // A shape has a row if it was played at least twice, and only then. It never has two.
@@ -56,7 +56,12 @@ pub fn Rate.percent(self) -> Int {
   if @played == 0 { 0 } else { (200 * @shots + @played) / (2 * @played) }
 }
 
-pub fn Row.rate(self) -> Rate { rate_of(@instances) }
+pub fn Row.rate(self) -> Rate {
+  claim result.played == @instances.size
+  claim result.shots == @instances.count(found => found.ending != :loss)
+
+  rate_of(@instances)
+}
 
 // Long possessions hold more combinations and may shoot more often, so a shape is compared only
 // with others that have as many passes.
