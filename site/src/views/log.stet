@@ -55,11 +55,10 @@ view Line(index: Int, possession: Possession) {
           icon={icons.pencil}
           on.click={@is_correcting = true}
         />
-        // The next line moves up under the pointer, where a double click would remove it too.
         <IconButton
           label="Remove possession {index + 1}"
           icon={icons.x}
-          on.click={if event.click_count < 2 { matches.apply(:remove(index, possession)) }}
+          on.click={matches.apply(:remove(index, possession))}
         />
       </div>
     }
