@@ -1,17 +1,17 @@
 import widgets/dialog
 import widgets/tooltips
-import ./views/entry { Entry }
 import ./state/peel
-import ./views/sky { Sky }
-import ./views/controls { Controls }
 import ./state/sorting
-import ./views/shape_report { ShapeReport }
-import ./views/shape_rows { ShapeRows }
+import ./views/controls { Controls }
+import ./views/entry { Entry }
 import ./views/link_table { LinkTable }
-import ./views/signature { Signature }
 import ./views/log { PossessionLog }
 import ./views/masthead { Masthead }
 import ./views/pitch { Pitch }
+import ./views/shape_report { ShapeReport }
+import ./views/shape_rows { ShapeRows }
+import ./views/signature { Signature }
+import ./views/sky { Sky }
 
 view Page() {
   <main class="dark">

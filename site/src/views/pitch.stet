@@ -1,14 +1,14 @@
 // The pitch is a stack of drawings, so that what moves never makes the browser blur the glow again.
 import ../drawing/formation { pitch_height, pitch_width }
-import ../state/team
 import ../state/peel
-import ../state/sorting
-import ./traces { Traces }
 import ../state/replay
+import ../state/sorting
+import ../state/team
 import ./draft { Draft }
 import ./playback { Captions, Kicks }
 import ./players { Players }
 import ./threads { Glow, Threads }
+import ./traces { Traces }
 
 pub view Pitch() {
   live traced = sorting.chosen_row else sorting.previewed_row

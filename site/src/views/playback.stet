@@ -1,8 +1,8 @@
 // Draws the clip that's being replayed on the pitch.
 import ../drawing/clip { Clip }
 import ../rules/shape { role_letter }
-import ../state/team
 import ../state/replay
+import ../state/team
 import ./figures { Arrowhead }
 
 pub view Kicks(clip: Clip) {

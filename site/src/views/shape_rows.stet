@@ -1,10 +1,10 @@
 // The sorted web: a row for each recurring shape, with a figure for each time that it was played.
 import ../drawing/figure { most_figures }
 import ../drawing/flight { has_landed }
-import ../state/peel
 import ../rules/combination { Combination }
 import ../rules/row { Order, Row }
 import ../rules/shape_names { name_of }
+import ../state/peel
 import ../state/sorting
 import ../state/spotlight
 import ./figures { Diagram, Figure }
