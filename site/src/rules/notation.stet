@@ -4,6 +4,7 @@ import ./possession { Ending, Possession, Shirt }
 pub type Mistake =
   | no_players
   | no_ending
+  | two_lines
   | not_a_shirt(Text)
   | unknown_word(Text)
   | passed_to_self(Shirt)
@@ -13,6 +14,7 @@ pub type Mistake =
 pub table Mistake.advice(self) -> Text {
   :no_players                  => "Start with the shirt numbers, as in 4 8 10 shot."
   :no_ending                   => "Say how it ended: shot, goal or loss."
+  :two_lines                   => "A hidden line break comes between these shirts. Retype the line."
   :not_a_shirt(word)           => "Shirts go up to 99. Is a space missing in {word}?"
   :unknown_word(word)          => "“{word}” isn’t a shirt number, or shot, goal or loss."
   :passed_to_self(shirt)       => "{shirt} can’t pass to {shirt}. Type a dribble as one touch."
@@ -29,6 +31,18 @@ table ending_named(word: Str) -> Ending? {
 
 fn is_separator(character: Char) -> Bool {
   character.is_space() or character is ',' | '.' | '-' | '–' | '—' | '>' | '→' | '\u{a0}'
+}
+
+// Notes that are pasted from a word processor can have any of these, and a field may not show them.
+fn is_line_break(character: Char) -> Bool {
+  character is '\n' | '\u{b}' | '\u{c}' | '\r' | '\u{85}' | '\u{2028}' | '\u{2029}'
+}
+
+// Whether there are digits on both sides of a line break.
+fn spans_lines(typed: [Char]) -> Bool {
+  first = typed.find_where(character => character.is_digit()) else return false
+  last = typed.find_last_where(character => character.is_digit()) else return false
+  typed[first..last].any(is_line_break)
 }
 
 // A word also ends where its digits do, so that "9s" reads as "9 s".
@@ -50,6 +64,8 @@ fn shirt_named(word: Str) -> Shirt? {
 
 // `pressed` is an ending that was chosen with a button, so that the line needn't have one.
 pub fn parse(line: Str, pressed: Ending? = none) -> Possession fails Mistake {
+  if spans_lines(line.char_list()) { fail Mistake.two_lines }
+
   var shirts = List<Shirt>(), ending: Ending? = none
   for word in words_of(line) {
     if ending is not none { fail Mistake.after_ending(word) }

@@ -19,6 +19,15 @@ test "pasted notes replace the match, but only once every line can be read" {
   expect logged(tab) == ["9 goal", "4 8 shot"]
 }
 
+test "a word processor's line break doesn't join two lines of pasted notes" {
+  tab = open_with("4 8 shot")
+  tab.click("Edit as text")
+  tab.type("All possessions", "1 2 x\n4 8\u{2028}9 10 shot")
+  tab.click("Save")
+  expect tab.texts(role(:alert))
+    == ["Line 2: A hidden line break comes between these shirts. Retype the line."]
+}
+
 test "Cancel keeps the match as it was" {
   tab = open_with("4 8 shot")
   tab.click("Edit as text")
