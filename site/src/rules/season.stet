@@ -82,9 +82,13 @@ fn Season.start(edit self, name: Str) {
 // There's always a match to type into, so deleting the last one starts another.
 fn Season.delete(edit self, id: Int) {
   index = @matches.find_where(listed => listed.id == id) else return
+  open_id = @matches[@open].id
   if @matches.size == 1 { @start(default_name) }
   @open = @matches.size - 2
   _ = @matches.remove(index)
+
+  // Another tab may have opened a different match, and be typing into it.
+  @switch_to(open_id)
 }
 
 pub fn Season.switch_to(edit self, id: Int) {

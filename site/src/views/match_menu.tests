@@ -1,4 +1,4 @@
-import test_tabs
+import test_tabs { open_tab }
 import ../helpers { enter, logged, open_with, totals }
 
 with test_tabs
@@ -39,4 +39,21 @@ test "deleting the only match asks first, leaves an empty one, and can be undone
   expect tab.is_visible("Match: My match") and totals(tab) == "0 0 0 0"
   tab.click("Undo")
   expect logged(tab) == ["4 8 shot"]
+}
+
+test "deleting a match leaves open the one that another tab has moved to" {
+  (first, second) = (open_with("4 8 shot"), open_tab("/"))
+  for name in ["United", "City"] {
+    first.click("New match")
+    first.type("Name of the match", name)
+    first.press("enter")
+  }
+
+  first.click("Match: City")
+  first.click("Delete this match")
+  second.click("Match: City")
+  second.click("Rovers")
+  first.click("Delete")
+  enter(second, "7 9 goal")
+  expect logged(second) == ["7 9 goal", "4 8 shot"]
 }
