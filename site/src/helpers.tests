@@ -2,7 +2,7 @@
 import json
 import test_tabs { BrowserTab, css, open_blank_tab }
 import ./rules/notation
-import ./rules/season { Match, Season }
+import ./rules/season { Match }
 
 // Opens the page with one saved match, which has these lines.
 pub fn open_with(lines: Str, on_phone: Bool = false) -> BrowserTab {
@@ -13,7 +13,7 @@ pub fn open_with(lines: Str, on_phone: Bool = false) -> BrowserTab {
     tab.add_touch_screen()
   }
 
-  tab.store(:local, "season", json.encode(Season { matches: [only], open: 0, next_id: 8 }))
+  tab.store(:local, "season", `{"matches":[` + json.encode(only) + `],"open":0,"next_id":8}`)
   tab.visit("/")
   tab
 }

@@ -15,7 +15,14 @@ pub data Match {
   placements: List<Placement> = [],
 }
 
-pub data Season { matches: List<Match>, open: Int, next_id: Int } where 0 <= open < matches.size
+pub type Season { pub readonly matches: List<Match>, open: Int, next_id: Int }
+  where 0 <= open < matches.size
+  // No two matches have one id, and the next one can't get an id that's in use.
+  // allow(slow-guard): each match is started by hand, so there are hundreds at most.
+  claim every i in 0..@matches.size {
+    every j in 0..i { @matches[i].id != @matches[j].id }
+  }
+  claim every listed in @matches { listed.id < @next_id }
 
 pub Placement is Json
 pub Match is Json
@@ -39,8 +46,92 @@ pub type Change =
   | start(Text)
   | delete(id: Int)
 
+// The match at `index` is open, and it's the only one that may differ. It keeps its id.
+spec fn changes_only(index: Int, was: Season, now: Season) -> Bool {
+  now.open == index
+    and now.next_id == was.next_id
+    and now.matches.size == was.matches.size
+    and now.matches[index].id == was.matches[index].id
+    and every i in 0..was.matches.size { i == index or now.matches[i] == was.matches[i] }
+}
+
+// The match at `index` now has these possessions, and nothing else differs in any match.
+spec fn sets_possessions(index: Int, possessions: [Possession], was: Season, now: Season) -> Bool {
+  changes_only(index, was, now)
+    and now.matches[index].possessions == possessions
+    and now.matches[index].name == was.matches[index].name
+    and now.matches[index].placements == was.matches[index].placements
+}
+
+// There's one more match, which is open, and has the players where the last open one had them.
+spec fn adds_match(name: Str, possessions: [Possession], was: Season, now: Season) -> Bool {
+  added = now.matches[now.open]
+  now.open == was.matches.size
+    and now.matches == was.matches + [added]
+    and added.name == name
+    and added.possessions == possessions
+    and added.placements == was.matches[was.open].placements
+}
+
+// The others stay, in order, and so does the open one. An only match gives way to an empty one.
+spec fn deletes_match(index: Int, was: Season, now: Season) -> Bool {
+  require 0 <= index < was.matches.size
+
+  if was.matches.size == 1 {
+    return now.matches.size == 1
+      and now.matches[0].id != was.matches[0].id
+      and now.matches[0].possessions.is_empty()
+  }
+
+  now.matches == was.matches.without(index)
+    and (index == was.open or now.matches[now.open] == was.matches[was.open])
+}
+
+spec fn does_just(change: Change, was: Season, now: Season) -> Bool {
+  (before, after) = (was.matches[was.open], now.matches[now.open])
+  played = before.possessions
+  match change {
+    :add(possession) => sets_possessions(was.open, played + [possession], was, now)
+    :correct(index, seen, corrected) if played.get(index) == seen =>
+      sets_possessions(was.open, played.with_item_at(index, corrected), was, now)
+    :remove(index, seen) if played.get(index) == seen =>
+      sets_possessions(was.open, played.without(index), was, now)
+    :correct(_, _, _) | :remove(_, _) => now == was
+    :rewrite(id, possessions) => match was.matches.find_where(listed => listed.id == id) {
+      some(index) => sets_possessions(index, possessions, was, now)
+      none => adds_match(default_name, possessions, was, now)
+    }
+    :place(placement) => changes_only(was.open, was, now)
+      and after == Match { ..before, placements: after.placements }
+      and after.placements
+        == before.placements.filter(other => other.shirt != placement.shirt) + [placement]
+    :rename(name) => changes_only(was.open, was, now) and after == Match { ..before, name }
+    :start(name) => adds_match(name, [], was, now)
+    :delete(id) => match was.matches.find_where(listed => listed.id == id) {
+      some(index) => deletes_match(index, was, now)
+      none => now == was
+    }
+  }
+}
+
+spec fn is_aimed_at(change: Change, id: Int, open_id: Int) -> Bool {
+  match change {
+    :rewrite(named, _) | :delete(named) => id == named
+    :start(_) => false
+    else => id == open_id
+  }
+}
+
 // These all apply to the open match, unless they name another.
 pub fn Season.apply(edit self, change: Change) {
+  // A change does what it says, and leaves every other possession and match as it was.
+  claim does_just(change, old self, self)
+
+  // The coach never loses anything from a match that they weren't changing.
+  claim every listed in old @matches {
+    is_aimed_at(change, listed.id, old @matches[@open].id) or @matches.has(listed)
+  }
+
   match change {
     :add(possession) => @matches[@open].possessions.push(possession)
     :correct(index, seen, corrected) => {
@@ -92,6 +183,13 @@ fn Season.delete(edit self, id: Int) {
 }
 
 pub fn Season.switch_to(edit self, id: Int) {
+  claim @matches == old @matches and @next_id == old @next_id
+  claim if @matches.any(listed => listed.id == id) {
+    @matches[@open].id == id
+  } else {
+    @open == old @open
+  }
+
   @open = @matches.find_where(listed => listed.id == id) else @open
 }
 
@@ -110,4 +208,22 @@ test "a change to a possession that's no longer there does nothing" {
   season.apply(:remove(index, stale))
   season.apply(:correct(index, stale, stale))
   expect season == Season.with_sample()
+}
+
+test "what an earlier version of the page saved is still read, and written the same way" {
+  saved = `{"matches":[{"id":2,"name":"Rovers","possessions":[{"shirts":[4,8],"ending":"goal"}],`
+    + `"placements":[{"shirt":4,"x":50,"y":60}]},`
+    + `{"id":5,"name":"City","possessions":[],"placements":[]}],"open":1,"next_id":7}`
+  season = json.decode<Season>(saved)
+  expect season.open_match().name == "City" and json.encode(season) == saved
+
+  // The proofs rest on these rules, so text that breaks one mustn't get in.
+  (good, bad) = each(
+    (`"id":5`, `"id":2`),
+    (`"next_id":7`, `"next_id":5`),
+    (`"open":1`, `"open":2`),
+    ("[4,8]", "[4,4]"),
+    ("[4,8]", "[]"),
+  )
+  expect json.try_decode<Season>(saved.replace(good, bad)) is none
 }
