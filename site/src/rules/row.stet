@@ -43,7 +43,7 @@ pub fn recurring(combinations: [Combination]) -> List<Row> {
 }
 
 // Of some combinations, how many were followed by a shot before the ball was lost.
-pub data Rate { shots: Int, played: Int }
+pub data Rate { shots: Int, played: Int } where 0 <= shots <= played
 
 pub fn rate_of(instances: [Combination]) -> Rate {
   claim result.played == instances.size
@@ -53,6 +53,15 @@ pub fn rate_of(instances: [Combination]) -> Rate {
 }
 
 pub fn Rate.percent(self) -> Int {
+  // It's the nearest whole percent, and a half rounds up.
+  claim if @played > 0 { -@played < 2 * (result * @played - 100 * @shots) <= @played }
+  claim 0 <= result <= 100
+
+  // A coach reads 0% as never and 100% as always, which rounding can't spoil below 200 plays.
+  claim if @shots == 0 { result == 0 }
+  claim if 0 < @shots == @played { result == 100 }
+  claim if 0 < @shots < @played < 200 { 0 < result < 100 }
+
   if @played == 0 { 0 } else { (200 * @shots + @played) / (2 * @played) }
 }
 
@@ -63,24 +72,75 @@ pub fn Row.rate(self) -> Rate {
   rate_of(@instances)
 }
 
+spec fn is_peer(found: Combination, shape: Shape) -> Bool {
+  found.shirts.size - 1 == shape.pass_count() and shape_of(found.shirts) != shape
+}
+
 // Long possessions hold more combinations and may shoot more often, so a shape is compared only
 // with others that have as many passes.
 pub fn Row.rate_of_peers(self, combinations: [Combination]) -> Rate {
+  claim result.played == combinations.count(found => is_peer(found, @shape))
+  claim result.shots
+    == combinations.count(found => is_peer(found, @shape) and found.ending != :loss)
+
   touches = @shape.pass_count() + 1
   rate_of(combinations.filter(found => found.shirts.size == touches and found.shape() != @shape))
 }
 
 // The shots that came with no further pass.
 pub fn Row.immediate_shots(self) -> Int {
+  claim result == @instances.count(found => found.ending != :loss and found.passes_after == 0)
+  claim result <= @rate().shots
+
   @instances.count(found => found.ending.is_shot and found.passes_after == 0)
 }
 
-pub fn Row.possession_count(self) -> Int { Set.of(@instances.map(found => found.possession)).size }
+// Whether no earlier instance is from the same possession.
+spec fn is_first_of_its_possession(instances: [Combination], at: Int) -> Bool {
+  require 0 <= at < instances.size
+
+  every earlier in 0..at { instances[earlier].possession != instances[at].possession }
+}
+
+pub fn Row.possession_count(self) -> Int {
+  // Each possession counts once, however many instances it holds.
+  claim result
+    == range_list(0, @instances.size).count(at => is_first_of_its_possession(@instances, at))
+
+  var seen = Set<Int>()
+  for at, found in @instances {
+    invariant every earlier in 0..at { seen.has(@instances[earlier].possession) }
+    invariant every met in seen {
+      any earlier in 0..at { @instances[earlier].possession == met }
+    }
+
+    invariant seen.size == range_list(0, at).count(i => is_first_of_its_possession(@instances, i))
+
+    seen.add(found.possession)
+  }
+
+  seen.size
+}
 
 pub data Habit { shirts: List<Shirt>, times: Int }
 
+spec fn times_played_by(shirts: [Shirt], row: Row) -> Int {
+  row.instances.filter(found => found.shirts == shirts).size
+}
+
 // The players who played this shape together more than once, with the most frequent first.
 pub fn Row.habits(self) -> List<Habit> {
+  claim every habit in result {
+    habit.times >= 2 and habit.times == times_played_by(habit.shirts, self)
+  }
+
+  claim every found in @instances {
+    times_played_by(found.shirts, self) < 2 or any habit in result { habit.shirts == found.shirts }
+  }
+
+  claim result.all_distinct(habit => habit.shirts)
+  claim every i in 1..result.size { result[i - 1].times >= result[i].times }
+
   by_players = @instances.group_by(found => found.shirts)
   habits = by_players.map((shirts, instances) => Habit { shirts, times: instances.size })
   habits.filter(habit => habit.times > 1).sorted_by(habit => -habit.times)

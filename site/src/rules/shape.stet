@@ -38,6 +38,12 @@ pub fn Shape.player_count(self) -> Int { Set.of(@first_touches).size }
 // Whether the ball returns to someone who has already had it.
 pub fn Shape.comes_back(self) -> Bool { @player_count() < @first_touches.size }
 
+// The rows' claims speak of these two, so this says what they mean for the players.
+pub proof fn shape_describes_its_players(shirts: [Shirt]) {
+  claim shape_of(shirts).pass_count() == shirts.size - 1
+  claim shape_of(shirts).comes_back() == not shirts.all_distinct(shirt => shirt)
+}
+
 // Each player has one new name, no two players get the same one, and that turns `a` into `b`.
 spec fn renames(names: Map<Shirt, Shirt>, a: [Shirt], b: [Shirt]) -> Bool {
   a.size == b.size
