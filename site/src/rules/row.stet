@@ -151,17 +151,50 @@ pub table Order | label: Str {
   shots         | "Best shot rate"
 }
 
+// Whether the page may list `upper` above `lower`.
+spec fn may_precede(upper: Row, lower: Row, order: Order) -> Bool {
+  if upper.shape.comes_back() != lower.shape.comes_back() { return upper.shape.comes_back() }
+
+  (a, b) = (upper.rate(), lower.rate())
+  match order {
+    :repeats => a.played > b.played or (a.played == b.played and a.shots >= b.shots)
+    :shots => a.percent() > b.percent() or (a.percent() == b.percent() and a.played >= b.played)
+  }
+}
+
+// Plain chains are the most common shapes in any match, so they go last, and don't bury the rest.
 pub fn ranked(rows: [Row], order: Order) -> List<Row> {
   claim is_permutation(result, rows)
+  claim every i in 0..result.size {
+    every j in 0..i { may_precede(result[j], result[i], order) }
+  }
 
   match order {
-    :repeats => rows.sorted_by(row => (-row.instances.size, -row.rate().shots))
-    :shots => rows.sorted_by(row => (-row.rate().percent(), -row.instances.size))
+    :repeats => rows.sorted_by(row => (row.is_chain(), -row.instances.size, -row.rate().shots))
+    :shots => rows.sorted_by(row => (row.is_chain(), -row.rate().percent(), -row.instances.size))
   }
+}
+
+fn Row.is_chain(self) -> Bool { not @shape.comes_back() }
+
+spec fn could_be_signature(row: Row) -> Bool {
+  row.shape.comes_back() and any found in row.instances { found.ending != :loss }
+}
+
+spec fn outshoots(a: Rate, b: Rate) -> Bool {
+  a.shots > b.shots or (a.shots == b.shots and a.percent() > b.percent())
 }
 
 // Of the shapes in which the ball comes back, the one that a shot followed the most times.
 pub fn signature(rows: [Row]) -> Row? {
+  claim (result is none) == every row in rows { not could_be_signature(row) }
+  claim if result is some(best) { rows.has(best) and could_be_signature(best) }
+  claim if result is some(best) {
+    every row in rows {
+      not (row.shape.comes_back() and outshoots(row.rate(), best.rate()))
+    }
+  }
+
   rows
     .filter(row => row.shape.comes_back() and row.rate().shots > 0)
     .max_by(row => (row.rate().shots, row.rate().percent()))

@@ -13,10 +13,16 @@ test "a shape that was played once has no row, and a goal counts as a shot" {
   expect summary(recurring(combinations())) == ["ABA 3/4", "ABC 2/2"]
 }
 
-test "rows are ranked by repeats or by shot rate" {
-  rows = recurring(combinations())
-  expect summary(ranked(rows.reversed(), :repeats)) == ["ABA 3/4", "ABC 2/2"]
-  expect summary(ranked(rows, :shots)) == ["ABC 2/2", "ABA 3/4"]
+test "rows are ranked by repeats or by shot rate, with the plain chains last" {
+  lines =
+    "4 8 4 shot\n4 8 4 loss\n7 9 7 loss\n1 2 3 1 shot\n5 6 7 5 loss\n1 2 3 4 goal\n5 6 7 8 shot"
+  rows = recurring(find_all(parse_lines(lines)))
+  given = if each(true, false) { rows.reversed() } else { rows }
+  expect summary(ranked(given, :repeats)) == ["ABA 1/3", "ABCA 1/2", "ABC 6/8", "ABCD 2/2"]
+  expect summary(ranked(given, :shots)) == ["ABCA 1/2", "ABA 1/3", "ABCD 2/2", "ABC 6/8"]
+
+  // Both returning shapes led to one shot, so the better rate decides.
+  expect signature(given)?.shape.letters() == "ABCA"
 }
 
 test "a row knows who played it, where, and what came next" {

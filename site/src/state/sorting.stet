@@ -10,10 +10,7 @@ var chosen: Shape? = none
 var previewed: Shape? = none
 
 pub live combinations = find_all(matches.possessions)
-
-// Plain chains are the most common shapes in any match, so they go last, and don't bury the rest.
-pub live rows =
-  ranked(recurring(@combinations), @order).sorted_by(found => not found.shape.comes_back())
+pub live rows = ranked(recurring(@combinations), @order)
 
 pub live chosen_row = @rows.first_where(found => found.shape == @chosen)
 pub live previewed_row = @rows.first_where(found => @is_sorted and found.shape == @previewed)
