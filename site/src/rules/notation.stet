@@ -1,5 +1,6 @@
 // Reads and writes possessions as a coach types them, such as "4 8 10 8 9 shot".
 import ./possession { Ending, Possession, Shirt }
+import ./words { is_numeral, words_of }
 
 pub type Mistake =
   | no_players
@@ -29,10 +30,6 @@ table ending_named(word: Str) -> Ending? {
   else                           => none
 }
 
-fn is_separator(character: Char) -> Bool {
-  character.is_space() or character is ',' | '.' | '-' | '–' | '—' | '>' | '→' | '\u{a0}'
-}
-
 // Notes that are pasted from a word processor can have any of these, and a field may not show them.
 fn is_line_break(character: Char) -> Bool {
   character is '\n' | '\u{b}' | '\u{c}' | '\r' | '\u{85}' | '\u{2028}' | '\u{2029}'
@@ -43,18 +40,6 @@ fn spans_lines(typed: [Char]) -> Bool {
   first = typed.find_where(character => character.is_digit()) else return false
   last = typed.find_last_where(character => character.is_digit()) else return false
   typed[first..last].any(is_line_break)
-}
-
-// A word also ends where its digits do, so that "9s" reads as "9 s".
-fn words_of(line: Str) -> List<Text> {
-  var spaced = "", was_digit = false
-  for character in line.chars {
-    if character.is_digit() != was_digit { spaced.push(' ') }
-    spaced.push_char(if is_separator(character) { ' ' } else { character })
-    was_digit = character.is_digit()
-  }
-
-  spaced.words().list().map(word => Text(word))
 }
 
 fn shirt_named(word: Str) -> Shirt? {
@@ -69,7 +54,7 @@ pub fn parse(line: Str, pressed: Ending? = none) -> Possession fails Mistake {
   var shirts = List<Shirt>(), ending: Ending? = none
   for word in words_of(line) {
     if ending is not none { fail Mistake.after_ending(word) }
-    if word[0].is_digit() {
+    if is_numeral(word) {
       shirt = shirt_named(word) else fail Mistake.not_a_shirt(word)
       if shirts.last() == shirt { fail Mistake.passed_to_self(shirt) }
       shirts.push(shirt)
