@@ -1,6 +1,6 @@
 // Reads and writes possessions as a coach types them, such as "4 8 10 8 9 shot".
 import ./possession { Ending, Possession, Shirt }
-import ./words { is_numeral, words_of }
+import ./words { is_numeral, numerals, numerals_among, words_of }
 
 pub type Mistake =
   | no_players
@@ -35,8 +35,20 @@ fn is_line_break(character: Char) -> Bool {
   character is '\n' | '\u{b}' | '\u{c}' | '\r' | '\u{85}' | '\u{2028}' | '\u{2029}'
 }
 
-// Whether there are digits on both sides of a line break.
+// No line break has a digit somewhere on each side of it.
+spec fn is_on_one_line(typed: [Char]) -> Bool {
+  every last in 0..typed.size {
+    every middle in 0..last {
+      every first in 0..middle {
+        not (typed[first].is_digit() and is_line_break(typed[middle]) and typed[last].is_digit())
+      }
+    }
+  }
+}
+
 fn spans_lines(typed: [Char]) -> Bool {
+  claim result == not is_on_one_line(typed)
+
   first = typed.find_where(character => character.is_digit()) else return false
   last = typed.find_last_where(character => character.is_digit()) else return false
   typed[first..last].any(is_line_break)
@@ -47,12 +59,55 @@ fn shirt_named(word: Str) -> Shirt? {
   Shirt.of(try word.to_int())
 }
 
+// These are all of the line's numbers, in order, and no line break comes between them.
+spec fn are_typed_in(shirts: [Shirt], line: Str) -> Bool {
+  typed = line.chars.remaining()
+  is_on_one_line(typed)
+    and shirts.size == numerals(typed).size
+    and every i in 0..shirts.size { parsed_int(numerals(typed)[i]) == shirts[i] }
+}
+
+spec fn typed_ending(typed: [Text]) -> Ending? {
+  last = try typed.last()
+  if is_numeral(last) { none } else { ending_named(last.lower_ascii()) }
+}
+
+// One or more shirts of up to two digits, with none twice in a row, and then at most an ending.
+// There has to be an ending, and if one is both typed and pressed, the two have to agree.
+spec fn is_well_formed(typed: [Text], pressed: Ending?) -> Bool {
+  ending = typed_ending(typed)
+  touches = if ending is none { typed.size } else { typed.size - 1 }
+  touches > 0
+    and (every i in 0..touches {
+      is_numeral(typed[i]) and typed[i].size <= 2 and parsed_int(typed[i]) is some(0..=99)
+    })
+    and (every i in 1..touches { parsed_int(typed[i - 1]) != parsed_int(typed[i]) })
+    and if ending is none { pressed is not none } else { pressed is none or pressed == ending }
+}
+
 // `pressed` is an ending that was chosen with a button, so that the line needn't have one.
 pub fn parse(line: Str, pressed: Ending? = none) -> Possession fails Mistake {
+  // Every typed shirt is kept, in order, and none is made up.
+  claim if succeeds { are_typed_in(result.shirts, line) }
+  claim if succeeds { result.ending == (typed_ending(words_of(line)) else pressed) }
+
+  // Only a line with a mistake in it is refused.
+  claim succeeds
+    == (is_on_one_line(line.chars.remaining()) and is_well_formed(words_of(line), pressed))
+
   if spans_lines(line.char_list()) { fail Mistake.two_lines }
 
   var shirts = List<Shirt>(), ending: Ending? = none
-  for word in words_of(line) {
+  entered = words_of(line)
+  for at, word in entered {
+    invariant ending == typed_ending(entered[..at])
+    invariant shirts.size == if ending is none { at } else { at - 1 }
+    invariant every i in 0..shirts.size {
+      is_numeral(entered[i]) and entered[i].size <= 2 and parsed_int(entered[i]) == shirts[i]
+    }
+
+    invariant numerals_among(entered[..at]) == entered[..shirts.size].map(numeral => numeral.bytes)
+
     if ending is not none { fail Mistake.after_ending(word) }
     if is_numeral(word) {
       shirt = shirt_named(word) else fail Mistake.not_a_shirt(word)
@@ -94,6 +149,20 @@ pub data BadLine { number: Int, mistake: Mistake }
 
 // Reads one possession from each line that isn't blank.
 pub fn parse_lines(text: Str) -> List<Possession> fails BadLine {
+  // No line is skipped, moved or joined to another.
+  spec filled = text.lines().filter(line => not line.is_blank())
+  claim if succeeds { result.size == filled.size }
+  claim if succeeds {
+    every i in 0..filled.size {
+      are_typed_in(result[i].shirts, filled[i]) and result[i] == parse(filled[i])
+    }
+  }
+
+  // The text is only refused for a line that can't be read, and the number is that line's.
+  claim if fails bad {
+    text.lines().get(bad.number - 1) is some(line) and not line.is_blank() and parse(line) fails _
+  }
+
   var possessions = List<Possession>()
   for index, line in text.lines() {
     if line.is_blank() { continue }

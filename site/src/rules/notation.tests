@@ -9,6 +9,15 @@ expect parse("9 g") == Possession { shirts: [9], ending: :goal }
 expect parse("0 99 x") == Possession { shirts: [0, 99], ending: :loss }
 expect parse("7 lost").ending == :loss
 
+// The claims share ending_named with the code, so its words are checked here.
+test "each word for an ending means what it says, in either case" {
+  lines = "1 shot\n1 s\n1 goal\n1 g\n1 loss\n1 lost\n1 l\n1 x"
+  endings = parse_lines(each(Text(lines), lines.upper_ascii())).map(possession => possession.ending)
+  expect endings == [:shot, :shot, :goal, :goal, :loss, :loss, :loss, :loss]
+}
+
+expect parse("00 07 s").shirts == [0, 7]
+expect parse("007 s") fails Mistake.not_a_shirt("007")
 expect parse("") fails Mistake.no_players
 expect parse("shot") fails Mistake.no_players
 expect parse("4 8") fails Mistake.no_ending
