@@ -1,5 +1,6 @@
 import widgets/dialog
 import widgets/tooltips
+import ./state/matches
 import ./state/peel
 import ./state/sorting
 import ./views/controls { Controls }
@@ -12,6 +13,9 @@ import ./views/shape_report { ShapeReport }
 import ./views/shape_rows { ShapeRows }
 import ./views/signature { Signature }
 import ./views/sky { Sky }
+
+// No handler deletes a match unless the coach has said yes.
+claim before matches.apply(change) { change is not :delete(_) or dialog.confirm returned true }
 
 view Page() {
   <main class="dark">
