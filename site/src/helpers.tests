@@ -23,6 +23,12 @@ pub fn enter(tab: BrowserTab, line: Str) {
   tab.press("enter")
 }
 
+pub fn start_match(tab: BrowserTab, name: Str) {
+  tab.click("New match")
+  tab.type("Name of the match", name)
+  tab.press("enter")
+}
+
 // Possessions, passes, shots and goals.
 pub fn totals(tab: BrowserTab) -> Text { tab.texts(css(".total dd")).join(" ") }
 

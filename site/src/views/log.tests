@@ -1,5 +1,5 @@
 import test_tabs { css, open_tab, role }
-import ../helpers { enter, logged, open_with, sparks, totals }
+import ../helpers { enter, logged, open_with, sparks, start_match, totals }
 
 with test_tabs
 
@@ -44,6 +44,43 @@ test "a half-made correction never lands on the possession that takes its number
   tab.type("Possession 2", "1 2 loss")
   tab.click("Remove possession 1")
   expect logged(tab) == ["7 9 goal", "4 8 9 loss"]
+}
+
+test "nor does it land on the same possession in a match that another tab opens" {
+  (first, second) = (open_with("4 8 shot"), open_tab("/"))
+  start_match(first, "City")
+  enter(first, "4 8 shot")
+  first.click("Correct possession 1")
+  first.type("Possession 1", "1 2 loss")
+  second.click("Match: City")
+  second.click("Rovers")
+  expect logged(first) == ["4 8 shot"] and first.count(css(".log input")) == 0
+}
+
+test "a correction that changes nothing leaves nothing to undo" {
+  tab = open_with(three)
+  tab.click("Correct possession 1")
+  tab.click("Save possession 1")
+  expect tab.is_disabled("Undo")
+}
+
+test "Undo takes back the last 100 changes" {
+  set_time_limit(120s)
+  tab = open_with("")
+  for _ in 0..101 { enter(tab, "9 s") }
+  for _ in 0..100 { tab.click("Undo") }
+  expect logged(tab) == ["9 shot"] and tab.is_disabled("Undo")
+}
+
+test "a possession that can't be saved brings a warning, and is saved with the next" {
+  tab = open_with("")
+  tab.set_storage_full(true)
+  enter(tab, "4 8 loss")
+  expect tab.has_text(role(:alert), "couldn't be saved")
+  tab.set_storage_full(false)
+  enter(tab, "7 9 goal")
+  tab.reload()
+  expect logged(tab) == ["7 9 goal", "4 8 loss"]
 }
 
 test "Undo can't erase what another tab added" {

@@ -1,5 +1,5 @@
 import test_tabs { open_tab }
-import ../helpers { enter, logged, open_with, totals }
+import ../helpers { enter, logged, open_with, start_match, totals }
 
 with test_tabs
 
@@ -43,12 +43,8 @@ test "deleting the only match asks first, leaves an empty one, and can be undone
 
 test "deleting a match leaves open the one that another tab has moved to" {
   (first, second) = (open_with("4 8 shot"), open_tab("/"))
-  for name in ["United", "City"] {
-    first.click("New match")
-    first.type("Name of the match", name)
-    first.press("enter")
-  }
-
+  start_match(first, "United")
+  start_match(first, "City")
   first.click("Match: City")
   first.click("Delete this match")
   second.click("Match: City")
@@ -56,4 +52,13 @@ test "deleting a match leaves open the one that another tab has moved to" {
   first.click("Delete")
   enter(second, "7 9 goal")
   expect logged(second) == ["7 9 goal", "4 8 shot"]
+}
+
+test "a half-typed name never lands on the match that another tab opens" {
+  (first, second) = (open_with(""), open_tab("/"))
+  first.click("Match: Rovers")
+  first.click("Rename this match")
+  first.type("Name of the match", "Rovers, away")
+  start_match(second, "City")
+  expect first.value("Name of the match") == "City"
 }

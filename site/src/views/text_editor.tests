@@ -1,5 +1,5 @@
 import test_tabs { open_tab, role }
-import ../helpers { enter, logged, open_with }
+import ../helpers { enter, logged, open_with, start_match }
 
 with test_tabs
 
@@ -41,4 +41,17 @@ test "the editor warns before it overwrites another tab's work" {
   first.click("Edit as text")
   enter(second, "7 9 goal")
   expect first.has_text(role(:alert), "Another tab has changed this match.")
+}
+
+test "the editor saves to its own match, though another tab has opened a different one" {
+  (first, second) = (open_with("4 8 shot"), open_tab("/"))
+  first.click("Edit as text")
+  first.type("All possessions", "1 2 loss")
+  start_match(second, "City")
+  enter(second, "7 9 goal")
+  first.click("Save")
+  expect logged(first) == ["1 2 loss"]
+  first.click("Match: Rovers")
+  first.click("City")
+  expect logged(first) == ["7 9 goal"]
 }
