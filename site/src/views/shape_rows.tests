@@ -33,4 +33,9 @@ test "a very long row says how many figures it leaves out, and still counts them
   tab = open_sorted("4 8 4 loss\n".repeat(72) + "4 8 4 shot\n".repeat(8))
   expect titles(tab) == ["Return pass ×80 shot followed 10%"]
   expect tab.count(css(".figure")) == 72 and tab.is_visible("and 8 more")
+
+  tab.click("Replay Return pass")
+  expect tab.count(css(".instance")) == 80
+  tab.click(css("li:last-child > .instance"))
+  expect tab.texts(css(".caption .hint")) == ["80 of 80 · possession 80"]
 }
