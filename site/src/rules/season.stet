@@ -33,7 +33,12 @@ pub fn Season.with_sample() -> Season {
   Season { matches: [first], open: 0, next_id: 2 }
 }
 
-pub fn Season.open_match(self) -> Match { @matches[@open] }
+pub fn Season.open_match(self) -> Match {
+  // The match that the page shows is the one that changes go to.
+  claim result == @matches[@open]
+
+  @matches[@open]
+}
 
 // A change that names a possession also says what the person saw there.
 pub type Change =
