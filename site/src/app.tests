@@ -1,5 +1,5 @@
 import test_tabs { css, open_tab }
-import ./helpers { open_with }
+import ./helpers { enter, open_with }
 
 with test_tabs
 
@@ -7,6 +7,15 @@ test "the first visit shows the sample's web" {
   tab = open_tab("/")
   expect tab.texts(css(".total dd")) == ["32", "116", "13", "3"]
   expect tab.count(css(".player")) == 11
+}
+
+test "a save that breaks the season's rules is set aside, and not lost" {
+  twins = `{"matches":[{"id":1,"name":"Rovers"},{"id":1,"name":"City"}],"open":0,"next_id":2}`
+  tab = open_tab("/")
+  tab.store(:local, "season", twins)
+  tab.reload()
+  enter(tab, "4 8 shot")
+  expect tab.is_visible("Match: Sample match") and tab.stored(:local, "season.unread") == twins
 }
 
 // These counts were worked out from the sample's text by a separate program.

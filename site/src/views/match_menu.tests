@@ -52,6 +52,8 @@ test "deleting a match leaves open the one that another tab has moved to" {
   first.click("Delete")
   enter(second, "7 9 goal")
   expect logged(second) == ["7 9 goal", "4 8 shot"]
+  second.click("Match: Rovers")
+  expect second.is_visible("United") and not second.is_visible("City")
 }
 
 test "a half-typed name never lands on the match that another tab opens" {
