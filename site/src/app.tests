@@ -12,10 +12,10 @@ test "the first visit shows the sample's web" {
 test "a save that breaks the season's rules is set aside, and not lost" {
   twins = `{"matches":[{"id":1,"name":"Rovers"},{"id":1,"name":"City"}],"open":0,"next_id":2}`
   tab = open_tab("/")
-  tab.store(:local, "season", twins)
+  tab.store(:unsent, "season", twins)
   tab.reload()
   enter(tab, "4 8 shot")
-  expect tab.is_visible("Match: Sample match") and tab.stored(:local, "season.unread") == twins
+  expect tab.is_visible("Match: Sample match") and tab.stored(:unsent, "season.unread") == twins
 }
 
 // These counts were worked out from the sample's text by a separate program.

@@ -6,8 +6,12 @@ import ../rules/web { weave }
 
 var history = undo.History<Season>.new(max_steps: 100)
 
-// Undo mustn't erase what another tab has saved.
-live saved = storage.slot("season", Season.with_sample(), on.outside_change: @history.clear())
+// Earlier versions of the page saved here. This one starts from that, and never changes it.
+live inherited = storage.slot("season", Season.with_sample())
+
+// Only :unsent outlasts a killed browser. Undo mustn't erase what another tab has saved.
+live saved =
+  storage.slot("season", @inherited.value, area: :unsent, on.outside_change: @history.clear())
 
 pub live all = @saved.value.matches
 pub live current = @saved.value.open_match()

@@ -1,6 +1,6 @@
 import json
-import test_tabs
-import ../helpers { enter, open_with }
+import test_tabs { open_blank_tab }
+import ../helpers { enter, logged, open_with }
 import ../rules/notation
 
 with test_tabs
@@ -11,4 +11,15 @@ test "a possession is saved where it outlasts a killed browser" {
   enter(tab, "7 9 goal")
   kept = json.try_decode<Season>(tab.stored(:unsent, "season") else "")
   expect kept?.open_match().possessions == notation.parse_lines("4 8 shot\n7 9 goal")
+}
+
+test "matches that an earlier version saved are carried over, and its copy is left alone" {
+  earlier = `{"matches":[{"id":7,"name":"Rovers",`
+    + `"possessions":[{"shirts":[4,8],"ending":"shot"}]}],"open":0,"next_id":8}`
+  tab = open_blank_tab()
+  tab.store(:local, "season", earlier)
+  tab.visit("/")
+  enter(tab, "7 9 goal")
+  tab.reload()
+  expect logged(tab) == ["7 9 goal", "4 8 shot"] and tab.stored(:local, "season") == earlier
 }
