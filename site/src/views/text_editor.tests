@@ -55,3 +55,12 @@ test "the editor saves to its own match, though another tab has opened a differe
   first.click("City")
   expect logged(first) == ["7 9 goal"]
 }
+
+// Tab indents in this field, so Escape and then Tab is the only way out of it.
+test "notes can be saved with the keyboard alone" {
+  tab = open_with("4 8 shot")
+  tab.press_in("Edit as text", "enter")
+  tab.type("All possessions", "1 2 loss")
+  for key in ["escape", "tab", "tab", "enter"] { tab.press(key) }
+  expect logged(tab) == ["1 2 loss"]
+}
