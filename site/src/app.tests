@@ -1,4 +1,4 @@
-import test_tabs { css, open_tab }
+import test_tabs { css, open_tab, role }
 import ./helpers { enter, open_with }
 
 with test_tabs
@@ -49,6 +49,27 @@ test "each screen fits a phone, even with a very long possession" {
     expect not tab.overflows_horizontally(css("html"))
     expect not tab.overflows_horizontally(css(".findings"))
   }
+}
+
+test "the keyboard leads from each field to the button that saves it" {
+  (opener, field, button) = each(
+    ("Add a possession", "Add a possession", "Shot"),
+    ("Correct possession 1", "Possession 1", "Save possession 1"),
+    ("New match", "Name of the match", "Start"),
+    ("Edit as text", "All possessions", "Save"),
+  )
+  tab = open_with("4 8 shot")
+  tab.press_in(opener, "enter")
+  tab.type(field, "7 9 shot")
+  tab.press("tab")
+
+  // A field that keeps Tab for itself has to let go after Escape.
+  if tab.is_focused(field) { tab.press("escape") }
+  for _ in 0..3 {
+    if not tab.is_focused(role(:button, button)) { tab.press("tab") }
+  }
+
+  expect tab.is_focused(role(:button, button)) and tab.value(field).trim() == "7 9 shot"
 }
 
 test "random use never breaks the page" {
