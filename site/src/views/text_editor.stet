@@ -35,8 +35,15 @@ pub view TextEditor(on.close) {
       <h2>{@opened.name}</h2>
       <p class="hint">
         "One possession on each line, such as 4 8 10 shot. Paste in your notes, or copy these to keep."
+        " To reach the buttons by keyboard, press Escape and then Tab."
       </p>
-      <CodeField aria-label="All possessions" value={edit @text} marks={@marks}/>
+      // Escape frees the Tab key in this field, so it mustn't also close the dialog.
+      <CodeField
+        aria-label="All possessions"
+        value={edit @text}
+        marks={@marks}
+        on.keydown.escape.prevent={}
+      />
       if @bad_line is some(bad) {
         <p class="mistake" role="alert">"Line {bad.number}: {bad.mistake.advice()}"</p>
       }
