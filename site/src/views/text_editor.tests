@@ -64,3 +64,29 @@ test "notes can be saved with the keyboard alone" {
   for key in ["escape", "tab", "tab", "enter"] { tab.press(key) }
   expect logged(tab) == ["1 2 loss"]
 }
+
+test "Escape asks before it throws away typed notes" {
+  tab = open_with("4 8 shot")
+  tab.click("Edit as text")
+  tab.type("All possessions", "1 2 loss")
+  tab.press_in("Save", "escape")
+  tab.click("Keep editing")
+  expect tab.value("All possessions") == "1 2 loss"
+
+  tab.press_in("Save", "escape")
+  tab.click("Discard")
+  expect not tab.is_visible("All possessions") and logged(tab) == ["4 8 shot"]
+
+  // With nothing to lose, it just closes.
+  tab.click("Edit as text")
+  tab.press_in("Save", "escape")
+  expect not tab.is_visible("All possessions")
+}
+
+test "a reload asks before it throws away typed notes" {
+  tab = open_with("4 8 shot")
+  tab.click("Edit as text")
+  tab.type("All possessions", "1 2 loss")
+  tab.reload()
+  expect tab.browser_messages() == ["Leave site?"]
+}
