@@ -1,5 +1,5 @@
 import test_tabs { css, open_tab, role }
-import ./helpers { enter, open_with }
+import ./helpers { enter, logged, open_with }
 
 with test_tabs
 
@@ -70,6 +70,24 @@ test "the keyboard leads from each field to the button that saves it" {
   }
 
   expect tab.is_focused(role(:button, button)) and tab.value(field).trim() == "7 9 shot"
+}
+
+test "the browser asks before leaving just when some possession isn't saved" {
+  (opener, field, button) = each(
+    ("Add a possession", "Add a possession", "Shot"),
+    ("Correct possession 1", "Possession 1", "Save possession 1"),
+    ("Edit as text", "All possessions", "Save"),
+  )
+  (is_entered, is_full) = each((false, false), (true, false), (true, true))
+  tab = open_with("4 8 shot")
+  tab.set_storage_full(is_full)
+  tab.click(opener)
+  tab.type(field, "7 9 shot")
+  if is_entered { tab.click(button) }
+  tab.reload()
+
+  was_lost = not logged(tab).has("7 9 shot")
+  expect tab.browser_messages().has("Leave site?") == was_lost
 }
 
 test "random use never breaks the page" {
