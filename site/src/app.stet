@@ -13,6 +13,7 @@ import ./views/shape_report { ShapeReport }
 import ./views/shape_rows { ShapeRows }
 import ./views/signature { Signature }
 import ./views/sky { Sky }
+import ./views/unsaved { Unsaved }
 
 // No handler deletes a match unless the coach has said yes.
 claim before matches.apply(change) { change is not :delete(_) or dialog.confirm returned true }
@@ -34,6 +35,7 @@ view Page() {
     </section>
     <PossessionLog/>
     <Sky/>
+    if matches.has_failed_to_save { <Unsaved/> }
     <dialog.ConfirmDialog/>
     <tooltips.Tooltips/>
   </main>

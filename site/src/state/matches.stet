@@ -18,6 +18,8 @@ pub live current = @saved.value.open_match()
 pub live possessions = @current.possessions
 pub live links = weave(@possessions)
 
+pub live has_failed_to_save = @saved.has_failed
+
 pub live can_undo = @history.can_undo()
 pub live can_redo = @history.can_redo()
 

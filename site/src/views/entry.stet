@@ -3,6 +3,7 @@ import ../rules/notation { Mistake }
 import ../rules/possession { Ending }
 import ../state/matches
 import ../state/team
+import ./unsaved { Unsaved }
 
 pub view Entry() {
   var line = ""
@@ -31,6 +32,7 @@ pub view Entry() {
     Window.focus("entry")
   }
 
+  if not @line.is_blank() { <Unsaved/> }
   <form class="panel" on.submit={add(none)}>
     <h2><label for="entry">"Add a possession"</label></h2>
     <input

@@ -6,6 +6,7 @@ import ../state/matches
 import ./chain { Chain }
 import ./icon_button { IconButton }
 import ./text_editor { TextEditor }
+import ./unsaved { Unsaved }
 
 pub view PossessionLog() {
   var is_editing = false
@@ -79,6 +80,7 @@ view Correction(index: Int, possession: Possession, on.close) {
     on.close()
   }
 
+  if @line != notation.write(possession) { <Unsaved/> }
   <form on.submit={save()} on.keydown.escape={on.close()}>
     <input aria-label="Possession {index + 1}" autofocus autocomplete="off" value={edit @line}/>
     <IconButton type="submit" label="Save possession {index + 1}" icon={icons.check}/>

@@ -3,6 +3,7 @@ import extra/code_view { CodeField, Mark }
 import widgets/dialog
 import ../rules/notation { BadLine }
 import ../state/matches
+import ./unsaved { Unsaved }
 
 pub view TextEditor(on.close) {
   var opened = matches.current
@@ -10,6 +11,7 @@ pub view TextEditor(on.close) {
   var bad_line: BadLine? = none
   var marks: List<Mark> = []
 
+  live is_edited = @text != notation.write_lines(@opened.possessions)
   live is_outdated = not matches.all.has(@opened)
 
   task forget_mistake {
@@ -30,7 +32,22 @@ pub view TextEditor(on.close) {
     on.close()
   }
 
-  <dialog.AlertDialog aria-label="Edit as text" on.close={on.close()}>
+  // Unlike Cancel, Escape and a phone's Back button are easily pressed for another reason.
+  action dismiss() {
+    skip if running
+
+    may_close = not @is_edited
+      or await dialog.confirm(
+        "Discard your changes?",
+        accept: "Discard",
+        decline: "Keep editing",
+        is_destructive: true,
+      )
+    if may_close { await on.close() }
+  }
+
+  if @is_edited { <Unsaved/> }
+  <dialog.AlertDialog aria-label="Edit as text" on.close={dismiss()}>
     <form on.submit={save()}>
       <h2>{@opened.name}</h2>
       <p class="hint">
