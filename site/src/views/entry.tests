@@ -66,3 +66,10 @@ test "a half-typed possession is sketched on the pitch, but counts for nothing" 
   tab.type("Add a possession", "")
   expect tab.count(css(".player")) == 0 and tab.is_visible("The pitch is yours.")
 }
+
+test "two pasted lines aren't joined into one possession" {
+  tab = open_with("")
+  tab.paste("Add a possession", "4 8\n9 10 shot")
+  expect tab.value("Add a possession") == ""
+  expect tab.texts(role(:alert)) == ["That’s more than one line. Paste it into Edit as text."]
+}
