@@ -90,6 +90,23 @@ test "the browser asks before leaving just when some possession isn't saved" {
   expect tab.browser_messages().has("Leave site?") == was_lost
 }
 
+test "every field takes a pasted line, and none makes a pass out of a line break" {
+  set_time_limit(120s)
+  (opener, field, button) = each(
+    ("Add a possession", "Add a possession", "Shot"),
+    ("Correct possession 1", "Possession 1", "Save possession 1"),
+    ("Edit as text", "All possessions", "Save"),
+  )
+  tab = open_with("7 loss")
+  tab.click(opener)
+  for gap in ["\n", "\r\n", "\r", "\u{b}", "\u{c}", "\u{85}", "\u{2028}", "\u{2029}", " "] {
+    tab.type(field, "")
+    tab.paste(field, "4 8{gap}9 10 shot")
+    tab.click(role(:button, button))
+    expect tab.count(css("[data-link='8>9']")) == if gap == " " { 1 } else { 0 }
+  }
+}
+
 test "random use never breaks the page" {
   set_time_limit(120s)
   tab = open_with("4 8 4 9 shot\n7 9 7 4 loss")
