@@ -6,6 +6,7 @@ pub type Mistake =
   | no_players
   | no_ending
   | two_lines
+  | pasted_lines
   | not_a_shirt(Text)
   | unknown_word(Text)
   | passed_to_self(Shirt)
@@ -16,6 +17,7 @@ pub table Mistake.advice(self) -> Text {
   :no_players                  => "Start with the shirt numbers, as in 4 8 10 shot."
   :no_ending                   => "Say how it ended: shot, goal or loss."
   :two_lines                   => "A hidden line break comes between these shirts. Retype the line."
+  :pasted_lines                => "That’s more than one line. Paste it into Edit as text."
   :not_a_shirt(word)           => "Shirts go up to 99. Is a space missing in {word}?"
   :unknown_word(word)          => "“{word}” isn’t a shirt number, or shot, goal or loss."
   :passed_to_self(shirt)       => "{shirt} can’t pass to {shirt}. Type a dribble as one touch."
@@ -52,6 +54,13 @@ fn spans_lines(typed: [Char]) -> Bool {
   first = typed.find_where(character => character.is_digit()) else return false
   last = typed.find_last_where(character => character.is_digit()) else return false
   typed[first..last].any(is_line_break)
+}
+
+// A one-line field turns a pasted line break into a space, so `parse` would never see it.
+pub fn mistake_in_paste(pasted: Str) -> Mistake? {
+  claim (result is none) == is_on_one_line(pasted.chars.remaining())
+
+  if spans_lines(pasted.char_list()) { :pasted_lines } else { none }
 }
 
 fn shirt_named(word: Str) -> Shirt? {

@@ -45,6 +45,10 @@ pub view Entry() {
       aria-invalid={@mistake is not none}
       value={edit @line}
       on.input={@mistake = none}
+      on.paste={
+        @mistake = notation.mistake_in_paste(event.text)
+        if @mistake is not none { event.prevent_default() }
+      }
     />
     <div class="endings">
       for ending in Ending.all {

@@ -82,7 +82,16 @@ view Correction(index: Int, possession: Possession, on.close) {
 
   if @line != notation.write(possession) { <Unsaved/> }
   <form on.submit={save()} on.keydown.escape={on.close()}>
-    <input aria-label="Possession {index + 1}" autofocus autocomplete="off" value={edit @line}/>
+    <input
+      aria-label="Possession {index + 1}"
+      autofocus
+      autocomplete="off"
+      value={edit @line}
+      on.paste={
+        @mistake = notation.mistake_in_paste(event.text)
+        if @mistake is not none { event.prevent_default() }
+      }
+    />
     <IconButton type="submit" label="Save possession {index + 1}" icon={icons.check}/>
     <IconButton
       type="button"
