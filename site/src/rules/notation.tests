@@ -53,3 +53,7 @@ test "any text is either read or refused with advice" (line: Text) {
 }
 
 expect shirts_so_far("4 1 1") == [4, 1] and shirts_so_far("4 1 10 sh") == [4, 1, 10]
+
+test "the number of a line in a list isn't read as a shirt" {
+  expect parse_lines("1. 4 8 shot\n2. 7 9 loss") fails BadLine { number: 1, .. }
+}
