@@ -57,3 +57,13 @@ expect shirts_so_far("4 1 1") == [4, 1] and shirts_so_far("4 1 10 sh") == [4, 1,
 test "the number of a line in a list isn't read as a shirt" {
   expect parse_lines("1. 4 8 shot\n2. 7 9 loss") fails BadLine { number: 1, .. }
 }
+
+test "notes in any style of list are read as they were meant, or refused" (plays: List<Play>) {
+  marker = each("- ", "• ", "* ", "N) ", "(N) ", "#N ", "N: ", "N' ", "N. ", "N.\t", " N.\u{a0}")
+  possessions = possessions_from(plays)
+  for index, possession in possessions {
+    line = marker.replace("N", "{index + 1}") + write(possession)
+    understood = parse(line) catch _ { continue }
+    expect understood == possession
+  }
+}
