@@ -7,6 +7,7 @@ pub type Mistake =
   | no_ending
   | two_lines
   | pasted_lines
+  | numbered
   | not_a_shirt(Text)
   | unknown_word(Text)
   | passed_to_self(Shirt)
@@ -18,6 +19,7 @@ pub table Mistake.advice(self) -> Text {
   :no_ending                   => "Say how it ended: shot, goal or loss."
   :two_lines                   => "A hidden line break comes between these shirts. Retype the line."
   :pasted_lines                => "That’s more than one line. Paste it into Edit as text."
+  :numbered                    => "Leave out the line’s number. If it’s a shirt, drop the period."
   :not_a_shirt(word)           => "Shirts go up to 99. Is a space missing in {word}?"
   :unknown_word(word)          => "“{word}” isn’t a shirt number, or shot, goal or loss."
   :passed_to_self(shirt)       => "{shirt} can’t pass to {shirt}. Type a dribble as one touch."
@@ -63,6 +65,14 @@ pub fn mistake_in_paste(pasted: Str) -> Mistake? {
   if spans_lines(pasted.char_list()) { :pasted_lines } else { none }
 }
 
+// A line of a list, such as "12. 4 8 shot", starts with a number that could pass for a shirt.
+fn is_numbered(line: Str) -> Bool {
+  (first, some(rest)) = line.cut('.') else return false
+  first.trim().parse_digits(10) is not none
+    and rest.char_list().first() is some(next)
+    and (next.is_space() or next == '\u{a0}')
+}
+
 fn shirt_named(word: Str) -> Shirt? {
   if word.size > 2 { return none }
   Shirt.of(try word.to_int())
@@ -102,9 +112,12 @@ pub fn parse(line: Str, pressed: Ending? = none) -> Possession fails Mistake {
 
   // Only a line with a mistake in it is refused.
   claim succeeds
-    == (is_on_one_line(line.chars.remaining()) and is_well_formed(words_of(line), pressed))
+    == (is_on_one_line(line.chars.remaining())
+      and not is_numbered(line)
+      and is_well_formed(words_of(line), pressed))
 
   if spans_lines(line.char_list()) { fail Mistake.two_lines }
+  if is_numbered(line) { fail Mistake.numbered }
 
   var shirts = List<Shirt>(), ending: Ending? = none
   entered = words_of(line)

@@ -55,7 +55,8 @@ test "any text is either read or refused with advice" (line: Text) {
 expect shirts_so_far("4 1 1") == [4, 1] and shirts_so_far("4 1 10 sh") == [4, 1, 10]
 
 test "the number of a line in a list isn't read as a shirt" {
-  expect parse_lines("1. 4 8 shot\n2. 7 9 loss") fails BadLine { number: 1, .. }
+  expect parse_lines("1. 4 8 shot\n2. 7 9 loss") fails BadLine { number: 1, mistake: :numbered }
+  expect parse(each("4.8.10 s", "4 8. 10. Shot.")).shirts == [4, 8, 10]
 }
 
 test "notes in any style of list are read as they were meant, or refused" (plays: List<Play>) {
