@@ -39,3 +39,8 @@ test "a very long row says how many figures it leaves out, and still counts them
   tab.click(css("li:last-child > .instance"))
   expect tab.texts(css(".caption .hint")) == ["80 of 80 · possession 80"]
 }
+
+test "a shape that led to one shot in hundreds of plays isn't shown as 0%" {
+  tab = open_sorted("1 2 3 4 5 6 7 8 9 10 11 12 loss\n".repeat(20) + "1 2 3 goal")
+  expect titles(tab)[0] == "Relay ×201 shot followed 1%"
+}
