@@ -57,10 +57,10 @@ pub fn Rate.percent(self) -> Int {
   claim if @played > 0 { -@played < 2 * (result * @played - 100 * @shots) <= @played }
   claim 0 <= result <= 100
 
-  // A coach reads 0% as never and 100% as always, which rounding can't spoil below 200 plays.
+  // A coach reads 0% as never and 100% as always.
   claim if @shots == 0 { result == 0 }
   claim if 0 < @shots == @played { result == 100 }
-  claim if 0 < @shots < @played < 200 { 0 < result < 100 }
+  claim if 0 < @shots < @played { 0 < result < 100 }
 
   if @played == 0 { 0 } else { (200 * @shots + @played) / (2 * @played) }
 }
