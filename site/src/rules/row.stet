@@ -53,8 +53,13 @@ pub fn rate_of(instances: [Combination]) -> Rate {
 }
 
 pub fn Rate.percent(self) -> Int {
-  // It's the nearest whole percent, and a half rounds up.
-  claim if @played > 0 { -@played < 2 * (result * @played - 100 * @shots) <= @played }
+  // It's the nearest whole percent, and a half rounds up. The next rule may make that 1 or 99.
+  claim if @played > 0 {
+    -@played < 2 * (result * @played - 100 * @shots) <= @played
+      or (result == 1 and 100 * @shots < @played)
+      or (result == 99 and 100 * @shots > 99 * @played)
+  }
+
   claim 0 <= result <= 100
 
   // A coach reads 0% as never and 100% as always.
@@ -62,7 +67,9 @@ pub fn Rate.percent(self) -> Int {
   claim if 0 < @shots == @played { result == 100 }
   claim if 0 < @shots < @played { 0 < result < 100 }
 
-  if @played == 0 { 0 } else { (200 * @shots + @played) / (2 * @played) }
+  if @shots == 0 { return 0 }
+  if @shots == @played { return 100 }
+  ((200 * @shots + @played) / (2 * @played)).clamp(1, 99)
 }
 
 pub fn Row.rate(self) -> Rate {

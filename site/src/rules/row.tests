@@ -37,4 +37,4 @@ expect Rate { shots: 2, played: 3 }.percent() == 67
 expect Rate { shots: 1, played: 3 }.percent() == 33
 expect rate_of([]).percent() == 0
 expect Rate { shots: 1, played: 8 }.percent() == 13
-expect Rate { shots: 199, played: 200 }.percent() == 100
+expect Rate { shots: 199, played: 200 }.percent() == 99
