@@ -38,3 +38,9 @@ expect Rate { shots: 1, played: 3 }.percent() == 33
 expect rate_of([]).percent() == 0
 expect Rate { shots: 1, played: 8 }.percent() == 13
 expect Rate { shots: 199, played: 200 }.percent() == 99
+
+test "a tie for the signature goes to the better rate, though both round to 7%" {
+  notes = "4 8 4 s\n" + "4 8 4 x\n".repeat(14) + "1 2 3 1 s\n" + "1 2 3 1 x\n".repeat(13)
+  rows = ranked(recurring(find_all(parse_lines(notes))), each(Order.repeats, Order.shots))
+  expect signature(rows)?.rate() == Rate { shots: 1, played: 14 }
+}
