@@ -87,7 +87,7 @@ fn expect_web(tab: BrowserTab, lines: [Line]) {
 fn expect_signature(tab: BrowserTab, rows: [List<Run>]) {
   best = rows
     .filter(row => row[0].comes_back() and shots(row) > 0)
-    .sorted_by(row => (-shots(row), -percent(row), -row.size))
+    .sorted_by(row => (-shots(row), row.size))
     .first_items(1)
     .list()
   expect tab.texts(css(".signature h2")) == best.map(row => "Signature move {name(row)}")

@@ -189,7 +189,7 @@ spec fn could_be_signature(row: Row) -> Bool {
 }
 
 spec fn outshoots(a: Rate, b: Rate) -> Bool {
-  a.shots > b.shots or (a.shots == b.shots and a.percent() > b.percent())
+  a.shots > b.shots or (a.shots == b.shots and a.shots * b.played > b.shots * a.played)
 }
 
 // Of the shapes in which the ball comes back, the one that a shot followed the most times.
