@@ -204,5 +204,5 @@ pub fn signature(rows: [Row]) -> Row? {
 
   rows
     .filter(row => row.shape.comes_back() and row.rate().shots > 0)
-    .max_by(row => (row.rate().shots, row.rate().percent()))
+    .max_by(row => (row.rate().shots, -row.rate().played))
 }
