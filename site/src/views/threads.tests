@@ -1,0 +1,34 @@
+import test_tabs { BrowserTab, css }
+import ../drawing/geometry { Point }
+import ../helpers { open_with }
+
+with test_tabs
+
+fn numbers(tab: BrowserTab, target: Str, attribute: Str) -> List<F64> {
+  var text = tab.attribute(target, attribute) else ""
+  for noise in ["translate(", ")", "M", "Q"] { text = text.replace(noise, " ") }
+  text.words().list().map(word => word.to_float() else panic("this isn't a number"))
+}
+
+// Works out where SVG puts the dots on the link from 1 to 6, and counts those that are clear of
+// both players' discs.
+fn sparks_in_view(tab: BrowserTab) -> Int {
+  sparks = css("[data-link='1>6'] .sparks")
+  curve = numbers(tab, sparks, "d").chunks(2).list().map(pair => Point(pair[0], pair[1]))
+  length = numbers(tab, sparks, "pathLength")[0]
+  players = ["Player 1", "Player 6"].map(player => numbers(tab, player, "transform"))
+
+  var along = -(numbers(tab, sparks, "stroke-dashoffset").first() else 0.0), count = 0
+  while along <= length {
+    part = along / length
+    dot = curve[0].toward(curve[1], part).toward(curve[1].toward(curve[2], part), part)
+    if along >= 0.0 and players.all(at => dot.distance(Point(at[0], at[1])) > 24.0) { count += 1 }
+    along += 1.0
+  }
+
+  count
+}
+
+test "a link that was played once shows a spark" {
+  expect sparks_in_view(open_with("1 6 loss")) == 1
+}
