@@ -32,3 +32,14 @@ fn sparks_in_view(tab: BrowserTab) -> Int {
 test "a link that was played once shows a spark" {
   expect sparks_in_view(open_with("1 6 loss")) == 1
 }
+
+test "every pass shows as one spark, however busy or short its link is" {
+  passes = each(2, 3, 8, 25)
+  tab = open_with("1 6 loss\n".repeat(passes))
+  for key in ["down", "left", "up"] {
+    for _ in 0..10 {
+      tab.press_in("Player 6", key)
+      expect sparks_in_view(tab) == passes
+    }
+  }
+}
