@@ -5,6 +5,7 @@ import ./geometry { Arc, Point }
 
 pub const pitch_width = 680.0
 pub const pitch_height = 860.0
+pub const player_radius = 23.0
 
 pub type Formation { pub readonly spots: Map<Shirt, Point> }
 

@@ -40,6 +40,13 @@ pub fn Arc.path_until(self, part: F64) -> Text {
   "M{@from.svg()}Q{@from.toward(@control(), part).svg()} {@at(part).svg()}"
 }
 
+// The middle of the arc, which keeps at least `margin` from each end if there's room.
+pub fn Arc.path_within(self, margin: F64) -> Text {
+  cut = margin / max(@from.distance(@to), 2.0 * margin)
+  control = @from.toward(@control(), cut).toward(@control().toward(@to, cut), 1.0 - cut)
+  "M{@at(cut).svg()}Q{control.svg()} {@at(1.0 - cut).svg()}"
+}
+
 // The direction of the pass at its middle, in degrees.
 pub fn Arc.heading(self) -> F64 { (@to.y - @from.y).atan2(@to.x - @from.x).to_degrees() }
 

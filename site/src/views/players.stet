@@ -1,4 +1,5 @@
 // The players, who can be chosen for the spotlight, and moved by dragging or the arrow keys.
+import ../drawing/formation { player_radius }
 import ../drawing/geometry { Point }
 import ../rules/possession { Shirt }
 import ../state/spotlight
@@ -46,7 +47,7 @@ view Player(shirt: Shirt, spot: Point) {
     on.pointercancel={team.let_go()}
   >
     <circle class="reach" r="38"/>
-    <circle class="disc" r="23"/>
+    <circle class="disc" r={player_radius}/>
     <text>"{shirt}"</text>
   </g>
 }

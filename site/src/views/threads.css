@@ -11,7 +11,6 @@
 .sparks {
   stroke: white;
   stroke-width: 4;
-  stroke-dasharray: 0 1;
 }
 
 @media (prefers-reduced-motion: no-preference) {

@@ -1,4 +1,5 @@
 // Draws each directed link as a thread, which is thicker and brighter the more it was played.
+import ../drawing/formation { player_radius }
 import ../rules/web { Link }
 import ../state/matches
 import ../state/spotlight
@@ -58,7 +59,14 @@ view Thread(link: Link, passes: Int) {
       <path class="line" d={@arc.path()} stroke-width={(1.0 + 6.0 * @weight).to_fixed(1)}/>
       <Arrowhead arc={@arc} scale={0.9 + @weight}/>
     </g>
-    // The dashes are one unit apart, so this length gives each pass one spark.
-    <path class="sparks" d={@arc.path()} pathLength={passes}/>
+    // The dashes are one unit apart, so this length gives each pass one spark. They keep clear of
+    // the two players, who would hide them.
+    <path
+      class="sparks"
+      d={@arc.path_within(player_radius + 3.0)}
+      pathLength={passes}
+      stroke-dasharray="0 1"
+      stroke-dashoffset="0.5"
+    />
   </g>
 }
