@@ -1,5 +1,5 @@
 import test_tabs { BrowserTab, css }
-import ../helpers { open_sorted, open_with }
+import ../helpers { enter, open_sorted, open_with }
 
 with test_tabs
 
@@ -37,4 +37,12 @@ test "in the rows, the spotlight fades the figures that its player had no part i
   tab = open_sorted("4 8 4 loss\n7 9 7 shot\n9 8 9 shot")
   tab.click("Player 8")
   expect tab.attribute(css(".figure.left-out"), "id") == "figure-0-1"
+}
+
+test "the spotlight stays out when its player next plays" {
+  tab = open_with(lines)
+  tab.click("Player 7")
+  tab.click("Remove possession 3")
+  enter(tab, "7 2 loss")
+  expect cells(tab).size == 4
 }
