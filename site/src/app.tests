@@ -1,5 +1,5 @@
 import test_tabs { css, open_tab, role }
-import ./helpers { enter, logged, open_with }
+import ./helpers { enter, logged, open_sorted, open_with }
 
 with test_tabs
 
@@ -105,6 +105,21 @@ test "every field takes a pasted line, and none makes a pass out of a line break
     tab.click(role(:button, button))
     expect tab.count(css("[data-link='8>9']")) == if gap == " " { 1 } else { 0 }
   }
+}
+
+test "whatever was picked is forgotten once it has left the match" {
+  tab = open_sorted("4 5 4 loss\n8 9 8 goal")
+  picked_out = css(".trace, .left-out, .count")
+  match each("player", "row", "report") {
+    "player" => tab.click("Player 9")
+    "row" => tab.hover("Replay Return pass")
+    else => tab.click("Replay Return pass")
+  }
+
+  expect tab.count(picked_out) > 0
+  tab.press_in("Remove possession 2", "enter")
+  tab.click("Undo")
+  expect tab.count(picked_out) == 0
 }
 
 test "random use never breaks the page" {
