@@ -22,6 +22,13 @@ task forget_lost_shape {
   @chosen = none
 }
 
+// A row that's removed from under the pointer never hears it leave.
+task forget_lost_preview {
+  run while @previewed is not none and @previewed_row is none
+
+  @previewed = none
+}
+
 pub fn toggle() {
   @is_sorted = not @is_sorted
   choose(none)

@@ -11,6 +11,13 @@ pub live player = if matches.possessions.any(play => play.shirts.any(shirt => sh
   none
 }
 
+// Otherwise the spotlight would come back on by itself when they next played.
+task forget_lost_player {
+  run while @picked is not none and @player is none
+
+  clear()
+}
+
 task clear_between_matches {
   restart on matches.current.id
 
