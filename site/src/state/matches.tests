@@ -1,5 +1,5 @@
 import json
-import test_tabs { open_blank_tab }
+import test_tabs { open_blank_tab, open_tab, role }
 import ../helpers { enter, logged, open_with }
 import ../rules/notation
 
@@ -22,4 +22,11 @@ test "matches that an earlier version saved are carried over, and its copy is le
   enter(tab, "7 9 goal")
   tab.reload()
   expect logged(tab) == ["7 9 goal", "4 8 shot"] and tab.stored(:local, "season") == earlier
+}
+
+test "the coach is told when the saved matches can't be read" {
+  tab = open_tab("/")
+  tab.store(:unsent, "season", `{"matches":[],"open":0,"next_id":2}`)
+  tab.reload()
+  expect tab.texts(role(:alert)).any(alert => alert.contains("couldn’t be read"))
 }
