@@ -1,5 +1,5 @@
 import json
-import test_tabs { open_blank_tab, open_tab, role }
+import test_tabs { TabStorageArea, open_blank_tab, open_tab, role }
 import ../helpers { enter, logged, open_with }
 import ../rules/notation
 
@@ -24,9 +24,12 @@ test "matches that an earlier version saved are carried over, and its copy is le
   expect logged(tab) == ["7 9 goal", "4 8 shot"] and tab.stored(:local, "season") == earlier
 }
 
-test "the coach is told when the saved matches can't be read" {
+test "the coach is told just when the saved matches can't be read" {
+  good = `{"matches":[{"id":1,"name":"Rovers"}],"open":0,"next_id":2}`
+  text = each(good, good.first_bytes(30), "null", `{"matches":[],"open":0,"next_id":2}`)
   tab = open_tab("/")
-  tab.store(:unsent, "season", `{"matches":[],"open":0,"next_id":2}`)
-  tab.reload()
-  expect tab.texts(role(:alert)).any(alert => alert.contains("couldn’t be read"))
+  tab.store(each(TabStorageArea.unsent, TabStorageArea.local), "season", text)
+  if each(true, false) { tab.reload() }
+  is_told = tab.texts(role(:alert)).any(alert => alert.contains("couldn’t be read"))
+  expect is_told == (text != good) and is_told != tab.is_visible("Match: Rovers")
 }
