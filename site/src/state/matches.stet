@@ -18,6 +18,7 @@ pub live current = @saved.value.open_match()
 pub live possessions = @current.possessions
 pub live links = weave(@possessions)
 
+pub live is_unreadable = @saved.is_unreadable or (@saved.found is none and @inherited.is_unreadable)
 pub live has_failed_to_save = @saved.has_failed
 
 pub live can_undo = @history.can_undo()

@@ -44,6 +44,10 @@ dd {
   font-variant-numeric: tabular-nums;
 }
 
+.mistake {
+  flex-basis: 100%;
+}
+
 @media (width < 720px) {
   dl {
     flex-basis: 100%;

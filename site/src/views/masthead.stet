@@ -12,6 +12,11 @@ pub view Masthead() {
       <Total label="Shots" count={matches.possessions.count(play => play.ending.is_shot)}/>
       <Total label="Goals" count={matches.possessions.count(play => play.ending == :goal)}/>
     </dl>
+    if matches.is_unreadable {
+      <p class="mistake" role="alert">
+        "Your saved matches couldn’t be read. They haven’t been erased, so don’t clear this site’s data if you want them recovered."
+      </p>
+    }
   </header>
 }
 
