@@ -97,3 +97,15 @@ test "a double click removes only one possession" {
   tab.double_click("Remove possession 3")
   expect logged(tab) == ["4 8 9 loss", "4 8 shot"]
 }
+
+test "Redo doesn't remove a possession from a match that isn't on show" {
+  tab = open_with(three)
+  start_match(tab, "City")
+  enter(tab, "1 2 loss")
+  tab.click("Remove possession 1")
+  tab.click("Match: City")
+  tab.click("Rovers")
+  tab.click("Undo")
+  tab.click("Redo")
+  expect tab.is_visible("Match: City") and logged(tab).is_empty()
+}
