@@ -109,3 +109,20 @@ test "Redo doesn't remove a possession from a match that isn't on show" {
   tab.click("Redo")
   expect tab.is_visible("Match: City") and logged(tab).is_empty()
 }
+
+test "Undo and Redo always open the match that they change" {
+  tab = open_with(three)
+  start_match(tab, "City")
+  enter(tab, "1 2 loss")
+  enter(tab, "3 4 shot")
+  tab.press_in("Player 1", "left")
+  tab.click("Remove possession 1")
+  for button in ["Undo", "Redo", "Undo"] {
+    for _ in 0..4 {
+      tab.click("Match: City")
+      tab.click("Rovers")
+      tab.click(role(:button, button))
+      expect tab.is_visible("Match: City")
+    }
+  }
+}
