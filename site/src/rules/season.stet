@@ -198,6 +198,18 @@ pub fn Season.switch_to(edit self, id: Int) {
   @open = @matches.find_where(listed => listed.id == id) else @open
 }
 
+// Goes to another version of the season, for Undo or Redo.
+pub fn Season.restore(edit self, version: Season) {
+  claim @matches == version.matches
+
+  // If that alters a match or brings one back, the coach is shown it.
+  claim (every listed in @matches { (old @matches).has(listed) })
+    or not (old @matches).has(@matches[@open])
+
+  altered = version.matches.find_where(listed => not @matches.has(listed))
+  self = Season { ..version, open: altered else version.open }
+}
+
 test "no changes leave two matches with one id, or none open" (changes: List<Change>) {
   var season = Season.with_sample()
   for change in changes {

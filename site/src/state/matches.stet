@@ -38,10 +38,12 @@ pub fn apply(change: Change) {
 
 pub fn undo_change() {
   var restored = copy @saved.value
-  if @history.undo(edit restored) { @saved.set(restored) }
+  if @history.undo(edit restored) { restore(restored) }
 }
 
 pub fn redo_change() {
   var restored = copy @saved.value
-  if @history.redo(edit restored) { @saved.set(restored) }
+  if @history.redo(edit restored) { restore(restored) }
 }
+
+fn restore(version: Season) { @saved.change(latest => latest.restore(version)) }
