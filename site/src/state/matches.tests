@@ -1,5 +1,5 @@
 import json
-import test_tabs { TabStorageArea, open_blank_tab, open_tab, role }
+import test_tabs { BrowserTab, TabStorageArea, open_blank_tab, open_tab, role }
 import ../helpers { enter, logged, open_with }
 import ../rules/notation
 
@@ -32,4 +32,26 @@ test "the coach is told just when the saved matches can't be read" {
   if each(true, false) { tab.reload() }
   is_told = tab.texts(role(:alert)).any(alert => alert.contains("couldn’t be read"))
   expect is_told == (text != good) and is_told != tab.is_visible("Match: Rovers")
+}
+
+fn stored_season(tab: BrowserTab) -> Season {
+  json.decode<Season>(tab.stored(:unsent, "season") else panic("nothing is saved"))
+}
+
+// Another tab adds to Rovers and starts City, and this one hasn't heard yet.
+fn save_unheard(tab: BrowserTab) -> Season {
+  text = `{"matches":[{"id":7,"name":"Rovers","possessions":[{"shirts":[4,8],"ending":"shot"},`
+    + `{"shirts":[5,6],"ending":"loss"}]},`
+    + `{"id":8,"name":"City","possessions":[{"shirts":[4,8],"ending":"shot"}]}],`
+    + `"open":1,"next_id":9}`
+  tab.store(:unsent, "season", text, is_heard: false)
+  stored_season(tab)
+}
+
+test "a tab that's behind removes a possession from the match that it shows" {
+  tab = open_with("4 8 shot")
+  _ = save_unheard(tab)
+  tab.click("Remove possession 1")
+  expect stored_season(tab).matches.map(listed => notation.write_lines(listed.possessions))
+    == ["5 6 loss", "4 8 shot"]
 }
