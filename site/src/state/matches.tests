@@ -55,3 +55,34 @@ test "a tab that's behind removes a possession from the match that it shows" {
   expect stored_season(tab).matches.map(listed => notation.write_lines(listed.possessions))
     == ["5 6 loss", "4 8 shot"]
 }
+
+test "nothing that's done in a tab that's behind harms what it hasn't seen" {
+  set_time_limit(120s)
+  tab = open_with("4 8 shot")
+  enter(tab, "1 loss")
+  enter(tab, "2 loss")
+  tab.click("Undo")
+  newer = save_unheard(tab)
+  match each("Undo", "Redo", "Remove possession 1", "add", "correct", "move", "rename", "rewrite") {
+    "add" => enter(tab, "7 9 goal")
+    "correct" => {
+      tab.click("Correct possession 1")
+      tab.type("Possession 1", "7 9 goal")
+      tab.press("enter")
+    }
+    "move" => tab.press_in("Player 4", "left")
+    "rename" => {
+      for button in ["Match: Rovers", "Rename this match", "Rename"] { tab.click(button) }
+    }
+    "rewrite" => {
+      tab.click("Edit as text")
+      tab.click("Save")
+      expect tab.has_text(role(:alert), "Another tab has changed this match.")
+    }
+    button => tab.click(role(:button, button))
+  }
+
+  now = stored_season(tab)
+  expect now.matches.get(1) == newer.matches[1]
+  expect now.matches[0].possessions.has(notation.parse("5 6 loss"))
+}
