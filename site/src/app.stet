@@ -16,7 +16,7 @@ import ./views/sky { Sky }
 import ./views/unsaved { Unsaved }
 
 // No handler deletes a match unless the coach has said yes.
-claim before matches.apply(change) { change is not :delete(_) or dialog.confirm returned true }
+claim before matches.apply_to(_, change) { change is not :delete or dialog.confirm returned true }
 
 view Page() {
   <main class="dark">

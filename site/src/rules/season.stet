@@ -34,7 +34,7 @@ pub fn Season.with_sample() -> Season {
 }
 
 pub fn Season.open_match(self) -> Match {
-  // The match that the page shows is the one that changes go to.
+  // The page shows the match that the other claims call open.
   claim result == @matches[@open]
 
   @matches[@open]
@@ -45,11 +45,11 @@ pub type Change =
   | add(Possession)
   | correct(index: Int, seen: Possession, corrected: Possession)
   | remove(index: Int, seen: Possession)
-  | rewrite(id: Int, possessions: List<Possession>)
+  | rewrite(List<Possession>)
   | place(Placement)
   | rename(Text)
   | start(Text)
-  | delete(id: Int)
+  | delete
 
 // The match at `index` is open, and it's the only one that may differ. It keeps its id.
 spec fn changes_only(index: Int, was: Season, now: Season) -> Bool {
@@ -92,49 +92,52 @@ spec fn deletes_match(index: Int, was: Season, now: Season) -> Bool {
     and (index == was.open or now.matches[now.open] == was.matches[was.open])
 }
 
-spec fn does_just(change: Change, was: Season, now: Season) -> Bool {
-  (before, after) = (was.matches[was.open], now.matches[now.open])
+spec fn does_just(id: Int, change: Change, was: Season, now: Season) -> Bool {
+  index = was.matches.find_where(listed => listed.id == id)
+    else return does_without_its_match(change, was, now)
+  (before, after) = (was.matches[index], now.matches[now.open])
   played = before.possessions
   match change {
-    :add(possession) => sets_possessions(was.open, played + [possession], was, now)
-    :correct(index, seen, corrected) if played.get(index) == seen =>
-      sets_possessions(was.open, played.with_item_at(index, corrected), was, now)
-    :remove(index, seen) if played.get(index) == seen =>
-      sets_possessions(was.open, played.without(index), was, now)
-    :correct(_, _, _) | :remove(_, _) => now == was
-    :rewrite(id, possessions) => match was.matches.find_where(listed => listed.id == id) {
-      some(index) => sets_possessions(index, possessions, was, now)
-      none => adds_match(default_name, possessions, was, now)
-    }
-    :place(placement) => changes_only(was.open, was, now)
+    :add(possession) => sets_possessions(index, played + [possession], was, now)
+    :correct(at, seen, corrected) if played.get(at) == seen =>
+      sets_possessions(index, played.with_item_at(at, corrected), was, now)
+    :remove(at, seen) if played.get(at) == seen =>
+      sets_possessions(index, played.without(at), was, now)
+    :correct(_, _, _) | :remove(_, _) => sets_possessions(index, played, was, now)
+    :rewrite(possessions) => sets_possessions(index, possessions, was, now)
+    :place(placement) => changes_only(index, was, now)
       and after == Match { ..before, placements: after.placements }
       and after.placements
         == before.placements.filter(other => other.shirt != placement.shirt) + [placement]
-    :rename(name) => changes_only(was.open, was, now) and after == Match { ..before, name }
+    :rename(name) => changes_only(index, was, now) and after == Match { ..before, name }
     :start(name) => adds_match(name, [], was, now)
-    :delete(id) => match was.matches.find_where(listed => listed.id == id) {
-      some(index) => deletes_match(index, was, now)
-      none => now == was
-    }
+    :delete => deletes_match(index, was, now)
   }
 }
 
-spec fn is_aimed_at(change: Change, id: Int, open_id: Int) -> Bool {
+// If another tab has deleted the match, new possessions go into a new one.
+spec fn does_without_its_match(change: Change, was: Season, now: Season) -> Bool {
   match change {
-    :rewrite(named, _) | :delete(named) => id == named
-    :start(_) => false
-    else => id == open_id
+    :add(possession) => adds_match(default_name, [possession], was, now)
+    :rewrite(possessions) => adds_match(default_name, possessions, was, now)
+    :start(name) => adds_match(name, [], was, now)
+    else => now == was
   }
 }
 
-// These all apply to the open match, unless they name another.
-pub fn Season.apply(edit self, change: Change) {
+// `id` is the match that the coach was looking at. Another tab may have opened a different one.
+pub fn Season.apply(edit self, id: Int, change: Change) {
   // A change does what it says, and leaves every other possession and match as it was.
-  claim does_just(change, old self, self)
+  claim does_just(id, change, old self, self)
 
   // The coach never loses anything from a match that they weren't changing.
-  claim every listed in old @matches {
-    is_aimed_at(change, listed.id, old @matches[@open].id) or @matches.has(listed)
+  claim every listed in old @matches { listed.id == id or @matches.has(listed) }
+
+  if change is not (:start(_) | :delete) {
+    @switch_to(id)
+    if @matches[@open].id != id {
+      if change is :add(_) | :rewrite(_) { @start(default_name) } else { return }
+    }
   }
 
   match change {
@@ -145,27 +148,20 @@ pub fn Season.apply(edit self, change: Change) {
     :remove(index, seen) => {
       if @still_has(index, seen) { _ = @matches[@open].possessions.remove(index) }
     }
-    :rewrite(id, possessions) => @rewrite(id, possessions)
+    :rewrite(possessions) => @matches[@open].possessions = possessions
     :place(placement) => {
       @matches[@open].placements.retain(other => other.shirt != placement.shirt)
       @matches[@open].placements.push(placement)
     }
     :rename(name) => @matches[@open].name = name
     :start(name) => @start(name)
-    :delete(id) => @delete(id)
+    :delete => @delete(id)
   }
 }
 
 // Another tab may have put a different possession at the index, which has to be left alone.
 fn Season.still_has(self, index: Int, seen: Possession) -> Bool {
   @matches[@open].possessions.get(index) == seen
-}
-
-// If another tab has deleted the match, the possessions go into a new one.
-fn Season.rewrite(edit self, id: Int, possessions: [Possession]) {
-  @switch_to(id)
-  if @matches[@open].id != id { @start(default_name) }
-  @matches[@open].possessions = possessions
 }
 
 // It's usually the same team, so the players start where the coach last had them.
@@ -213,7 +209,7 @@ pub fn Season.restore(edit self, version: Season) {
 test "no changes leave two matches with one id, or none open" (changes: List<Change>) {
   var season = Season.with_sample()
   for change in changes {
-    season.apply(change)
+    season.apply(season.open_match().id, change)
     expect season.matches.count(listed => listed.id == season.open_match().id) == 1
   }
 }
@@ -222,8 +218,8 @@ test "a change to a possession that's no longer there does nothing" {
   var season = Season.with_sample()
   stale = Possession { shirts: [77], ending: :loss }
   index = each(0, 500)
-  season.apply(:remove(index, stale))
-  season.apply(:correct(index, stale, stale))
+  season.apply(1, :remove(index, stale))
+  season.apply(1, :correct(index, stale, stale))
   expect season == Season.with_sample()
 }
 

@@ -26,22 +26,30 @@ pub live can_redo = @history.can_redo()
 
 pub fn open(id: Int) { @saved.change(latest => latest.switch_to(id)) }
 
-pub fn apply(change: Change) {
+// Changes the match that this tab shows.
+pub fn apply(change: Change) { apply_to(@current.id, change) }
+
+pub fn apply_to(id: Int, change: Change) {
   before = @saved.change(latest => {
     unchanged = copy latest
-    latest.apply(change)
+    latest.apply(id, change)
     unchanged
   })
 
   if before != @saved.value { @history.record(before) }
 }
 
+// Takes in any save that this tab hasn't heard of. Call it before overwriting what's on show.
+pub fn catch_up() { @saved.read_again() }
+
 pub fn undo_change() {
+  catch_up()
   var restored = copy @saved.value
   if @history.undo(edit restored) { restore(restored) }
 }
 
 pub fn redo_change() {
+  catch_up()
   var restored = copy @saved.value
   if @history.redo(edit restored) { restore(restored) }
 }

@@ -86,3 +86,14 @@ test "nothing that's done in a tab that's behind harms what it hasn't seen" {
   expect now.matches.get(1) == newer.matches[1]
   expect now.matches[0].possessions.has(notation.parse("5 6 loss"))
 }
+
+test "catching up keeps what a full browser couldn't save" {
+  tab = open_with("")
+  tab.set_storage_full(each(true, false))
+  enter(tab, "1 loss")
+  tab.set_storage_full(true)
+  enter(tab, "2 loss")
+  enter(tab, "3 loss")
+  tab.click("Undo")
+  expect logged(tab) == ["2 loss", "1 loss"]
+}

@@ -21,7 +21,7 @@ pub view MatchMenu() {
 
     (id, question) = (matches.current.id, "Delete “{matches.current.name}”?")
     if await dialog.confirm(question, accept: "Delete", is_destructive: true) {
-      matches.apply(:delete(id))
+      matches.apply_to(id, :delete)
     }
   }
 

@@ -28,7 +28,12 @@ pub view TextEditor(on.close) {
       return
     }
 
-    matches.apply(:rewrite(@opened.id, possessions))
+    // The warning has to be seen before another tab's work is replaced.
+    was_warned = @is_outdated
+    matches.catch_up()
+    if @is_outdated and not was_warned { return }
+
+    matches.apply_to(@opened.id, :rewrite(possessions))
     on.close()
   }
 

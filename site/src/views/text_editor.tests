@@ -41,6 +41,8 @@ test "the editor warns before it overwrites another tab's work" {
   first.click("Edit as text")
   enter(second, "7 9 goal")
   expect first.has_text(role(:alert), "Another tab has changed this match.")
+  first.click("Save")
+  expect logged(second) == ["4 8 shot"]
 }
 
 test "the editor saves to its own match, though another tab has opened a different one" {
