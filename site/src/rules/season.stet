@@ -78,7 +78,8 @@ spec fn adds_match(name: Str, possessions: [Possession], was: Season, now: Seaso
     and added.placements == was.matches[was.open].placements
 }
 
-// The others stay, in order, and so does the open one. An only match gives way to an empty one.
+// The others stay, in order. The open one stays open, or gives way to the newest that's left. An
+// only match gives way to an empty one.
 spec fn deletes_match(index: Int, was: Season, now: Season) -> Bool {
   require 0 <= index < was.matches.size
 
@@ -89,7 +90,8 @@ spec fn deletes_match(index: Int, was: Season, now: Season) -> Bool {
   }
 
   now.matches == was.matches.without(index)
-    and (index == was.open or now.matches[now.open] == was.matches[was.open])
+    and now.matches[now.open]
+      == if index == was.open { now.matches.last() } else { was.matches[was.open] }
 }
 
 spec fn does_just(id: Int, change: Change, was: Season, now: Season) -> Bool {
