@@ -3,6 +3,13 @@ import ./helpers { enter, logged, open_sorted, open_with }
 
 with test_tabs
 
+// Each field that takes possessions: what opens it, its label, and the button that saves it.
+const possession_fields: List<(Text, Text, Text)> = [
+  ("Add a possession", "Add a possession", "Shot"),
+  ("Correct possession 1", "Possession 1", "Save possession 1"),
+  ("Edit as text", "All possessions", "Save"),
+]
+
 test "the first visit shows the sample's web" {
   tab = open_tab("/")
   expect tab.texts(css(".total dd")) == ["32", "116", "13", "3"]
@@ -52,12 +59,7 @@ test "each screen fits a phone, even with a very long possession" {
 }
 
 test "the keyboard leads from each field to the button that saves it" {
-  (opener, field, button) = each(
-    ("Add a possession", "Add a possession", "Shot"),
-    ("Correct possession 1", "Possession 1", "Save possession 1"),
-    ("New match", "Name of the match", "Start"),
-    ("Edit as text", "All possessions", "Save"),
-  )
+  (opener, field, button) = each(possession_fields + [("New match", "Name of the match", "Start")])
   tab = open_with("4 8 shot")
   tab.press_in(opener, "enter")
   tab.type(field, "7 9 shot")
@@ -73,11 +75,7 @@ test "the keyboard leads from each field to the button that saves it" {
 }
 
 test "the browser asks before leaving just when some possession isn't saved" {
-  (opener, field, button) = each(
-    ("Add a possession", "Add a possession", "Shot"),
-    ("Correct possession 1", "Possession 1", "Save possession 1"),
-    ("Edit as text", "All possessions", "Save"),
-  )
+  (opener, field, button) = each(possession_fields)
   (is_entered, is_full) = each((false, false), (true, false), (true, true))
   tab = open_with("4 8 shot")
   tab.set_storage_full(is_full)
@@ -92,11 +90,7 @@ test "the browser asks before leaving just when some possession isn't saved" {
 
 test "every field takes a pasted line, and none makes a pass out of a line break" {
   set_time_limit(120s)
-  (opener, field, button) = each(
-    ("Add a possession", "Add a possession", "Shot"),
-    ("Correct possession 1", "Possession 1", "Save possession 1"),
-    ("Edit as text", "All possessions", "Save"),
-  )
+  (opener, field, button) = each(possession_fields)
   tab = open_with("7 loss")
   tab.click(opener)
   for gap in ["\n", "\r\n", "\r", "\u{b}", "\u{c}", "\u{85}", "\u{2028}", "\u{2029}", " "] {

@@ -4,7 +4,8 @@ import test_tabs { BrowserTab, css, open_blank_tab }
 import ./rules/notation
 import ./rules/season { Match }
 
-// Opens the page with one saved match, which has these lines.
+// Opens the page with one saved match, which has these lines. It goes where earlier versions saved,
+// since a test can't write to :unsent before the page has opened.
 pub fn open_with(lines: Str, on_phone: Bool = false) -> BrowserTab {
   only = Match { id: 7, name: "Rovers", possessions: notation.parse_lines(lines) }
   tab = open_blank_tab()
