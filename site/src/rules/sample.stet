@@ -3,6 +3,12 @@
 import ./notation
 import ./possession { Possession }
 
+// A saved sample is known by its id, name and possessions, so changing any of them here would turn
+// it into an ordinary match.
+pub const id = 1
+pub const name = "Sample match"
+pub const possessions = read_notes()
+
 const notes = """
   1 4 5 4 2 loss
   6 8 10 6 7 9 shot
@@ -38,6 +44,6 @@ const notes = """
   5 3 10 11 9 goal
   """
 
-pub fn possessions() -> List<Possession> {
+fn read_notes() -> List<Possession> {
   notation.parse_lines(notes) catch _ { panic("the sample has a mistake in it") }
 }

@@ -29,8 +29,13 @@ pub Match is Json
 pub Season is Json
 
 pub fn Season.with_sample() -> Season {
-  first = Match { id: 1, name: "Sample match", possessions: sample.possessions() }
+  first = Match { id: sample.id, name: sample.name, possessions: sample.possessions }
   Season { matches: [first], open: 0, next_id: 2 }
+}
+
+// Earlier versions let the coach change the sample, which made it a match of their own.
+pub fn Match.is_sample(self) -> Bool {
+  @id == sample.id and @name == sample.name and @possessions == sample.possessions
 }
 
 pub fn Season.open_match(self) -> Match {
@@ -134,6 +139,11 @@ pub fn Season.apply(edit self, id: Int, change: Change) {
 
   // The coach never loses anything from a match that they weren't changing.
   claim every listed in old @matches { listed.id == id or @matches.has(listed) }
+
+  // Nothing is ever counted along with the sample's possessions, and it keeps its name.
+  claim every was in old @matches {
+    every now in @matches { now.id != was.id or not was.is_sample() or now.is_sample() }
+  }
 
   if change is not (:start(_) | :delete) {
     @switch_to(id)
