@@ -1,4 +1,5 @@
 import widgets/dialog
+import widgets/toasts
 import widgets/tooltips
 import ./state/matches
 import ./state/peel
@@ -37,6 +38,7 @@ view Page() {
     <Sky/>
     if matches.has_failed_to_save { <Unsaved/> }
     <dialog.ConfirmDialog/>
+    <toasts.ToastList/>
     <tooltips.Tooltips/>
   </main>
 }

@@ -21,8 +21,9 @@ test "a save that breaks the season's rules is set aside, and not lost" {
   tab = open_tab("/")
   tab.store(:unsent, "season", twins)
   tab.reload()
+  expect tab.is_visible("Match: Sample match")
   enter(tab, "4 8 shot")
-  expect tab.is_visible("Match: Sample match") and tab.stored(:unsent, "season.unread") == twins
+  expect tab.is_visible("Match: My match") and tab.stored(:unsent, "season.unread") == twins
 }
 
 // These counts were worked out from the sample's text by a separate program.

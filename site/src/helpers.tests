@@ -1,6 +1,6 @@
 // Steps and questions that the page tests share.
 import json
-import test_tabs { BrowserTab, css, open_blank_tab }
+import test_tabs { BrowserTab, css, open_blank_tab, role }
 import ./rules/notation
 import ./rules/season { Match }
 
@@ -28,6 +28,19 @@ pub fn start_match(tab: BrowserTab, name: Str) {
   tab.click("New match")
   tab.type("Name of the match", name)
   tab.press("enter")
+}
+
+fn open_menu(tab: BrowserTab) { tab.click(css("button[aria-label^='Match: ']")) }
+
+pub fn switch_match(tab: BrowserTab, name: Str) {
+  open_menu(tab)
+  tab.click(role(:menuitemradio, name))
+}
+
+pub fn delete_match(tab: BrowserTab) {
+  open_menu(tab)
+  tab.click("Delete this match")
+  tab.click("Delete")
 }
 
 // Possessions, passes, shots and goals.

@@ -1,6 +1,6 @@
 // The sample is for looking at, and what the coach enters is kept out of it.
-import test_tabs { BrowserTab, open_tab, role }
-import ./helpers { enter, totals }
+import test_tabs { BrowserTab, css, open_tab, role }
+import ./helpers { delete_match, enter, switch_match, totals }
 
 with test_tabs
 
@@ -18,4 +18,54 @@ test "a first possession starts the coach's own match, and one Undo takes that b
   expect tab.is_visible("Started a new match, “My match”.")
   tab.click("Undo")
   expect_only_the_sample(tab)
+}
+
+test "on the sample, Edit as text starts a match, but blank or refused text starts nothing" {
+  tab = open_tab("/")
+  enter(tab, "4 4 shot")
+  expect tab.texts(role(:alert)) == ["4 can’t pass to 4. Type a dribble as one touch."]
+  tab.click("Edit as text")
+  for text in ["4 8 shot\n4 4 shot", " \n"] {
+    tab.type("All possessions", text)
+    tab.click("Save")
+  }
+
+  expect_only_the_sample(tab)
+  expect tab.is_disabled("Undo")
+
+  tab.click("Edit as text")
+  expect tab.value("All possessions") == ""
+  tab.type("All possessions", "4 8 shot\n7 9 7 goal")
+  tab.click("Save")
+  expect totals(tab) == "2 3 2 1" and tab.is_visible("Match: My match")
+  expect tab.is_visible("Started a new match, “My match”.")
+  switch_match(tab, "Sample match")
+  expect totals(tab) == "32 116 13 3"
+}
+
+test "the sample can be laid out and deleted, but not renamed or corrected" {
+  tab = open_tab("/")
+  tab.press_in("Player 6", "left")
+  tab.reload()
+  expect tab.attribute("Player 6", "transform") == "translate(320.0 525.0)"
+  expect_only_the_sample(tab)
+  expect tab.count(css(".log li button")) == 0
+  tab.click("Match: Sample match")
+  expect tab.is_disabled("Rename this match")
+  tab.press("escape")
+
+  delete_match(tab)
+  enter(tab, "4 8 shot")
+  expect totals(tab) == "1 1 1 0" and tab.count(css(".log li button")) == 2
+}
+
+test "a half-typed name is dropped if the sample takes its match's place" {
+  first = open_tab("/")
+  enter(first, "4 8 shot")
+  first.click("Match: My match")
+  first.click("Rename this match")
+  first.type("Name of the match", "Rovers")
+  delete_match(open_tab("/"))
+  expect not first.is_visible("Name of the match")
+  expect_only_the_sample(first)
 }

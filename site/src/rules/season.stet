@@ -101,8 +101,12 @@ spec fn deletes_match(index: Int, was: Season, now: Season) -> Bool {
 
 spec fn does_just(id: Int, change: Change, was: Season, now: Season) -> Bool {
   index = was.matches.find_where(listed => listed.id == id)
-    else return does_without_its_match(change, was, now)
+    else return does_without_its_match(id, change, was, now)
   (before, after) = (was.matches[index], now.matches[now.open])
+  if before.is_sample() and change is not (:place(_) | :start(_) | :delete) {
+    return does_without_its_match(id, change, was, now)
+  }
+
   played = before.possessions
   match change {
     :add(possession) => sets_possessions(index, played + [possession], was, now)
@@ -122,11 +126,12 @@ spec fn does_just(id: Int, change: Change, was: Season, now: Season) -> Bool {
   }
 }
 
-// If another tab has deleted the match, new possessions go into a new one.
-spec fn does_without_its_match(change: Change, was: Season, now: Season) -> Bool {
+// If the match is the sample, or another tab has deleted it, new possessions go into a new one.
+spec fn does_without_its_match(id: Int, change: Change, was: Season, now: Season) -> Bool {
   match change {
     :add(possession) => adds_match(default_name, [possession], was, now)
-    :rewrite(possessions) => adds_match(default_name, possessions, was, now)
+    :rewrite(possessions) if id != sample.id or possessions.size > 0 =>
+      adds_match(default_name, possessions, was, now)
     :start(name) => adds_match(name, [], was, now)
     else => now == was
   }
@@ -146,9 +151,14 @@ pub fn Season.apply(edit self, id: Int, change: Change) {
   }
 
   if change is not (:start(_) | :delete) {
-    @switch_to(id)
-    if @matches[@open].id != id {
-      if change is :add(_) | :rewrite(_) { @start(default_name) } else { return }
+    if @matches.any(listed => listed.id == id and (change is :place(_) or not listed.is_sample())) {
+      @switch_to(id)
+    } else {
+      match change {
+        :rewrite([]) if id == sample.id => return
+        :add(_) | :rewrite(_) => @start(default_name)
+        else => return
+      }
     }
   }
 
@@ -228,11 +238,13 @@ test "no changes leave two matches with one id, or none open" (changes: List<Cha
 
 test "a change to a possession that's no longer there does nothing" {
   var season = Season.with_sample()
+  season.apply(sample.id, :add(Possession { shirts: [4, 8], ending: :shot }))
+  (before, id) = (copy season, season.open_match().id)
   stale = Possession { shirts: [77], ending: :loss }
   index = each(0, 500)
-  season.apply(1, :remove(index, stale))
-  season.apply(1, :correct(index, stale, stale))
-  expect season == Season.with_sample()
+  season.apply(id, :remove(index, stale))
+  season.apply(id, :correct(index, stale, stale))
+  expect season == before
 }
 
 test "what an earlier version of the page saved is still read, and written the same way" {

@@ -1,6 +1,7 @@
 // The saved matches, and what's worked out from the one that's open.
 import storage
 import extra/undo
+import widgets/toasts
 import ../rules/season { Change, Season }
 import ../rules/web { weave }
 
@@ -15,6 +16,7 @@ live saved =
 
 pub live all = @saved.value.matches
 pub live current = @saved.value.open_match()
+pub live is_sample = @current.is_sample()
 pub live possessions = @current.possessions
 pub live links = weave(@possessions)
 
@@ -37,6 +39,9 @@ pub fn apply_to(id: Int, change: Change) {
   })
 
   if before != @saved.value { @history.record(before) }
+  if @all.size > before.matches.size and change is not :start(_) {
+    toasts.show("Started a new match, “{@current.name}”.")
+  }
 }
 
 // Takes in any save that this tab hasn't heard of. Call it before overwriting what's on show.

@@ -31,6 +31,8 @@ pub view PossessionLog() {
     </header>
     if matches.possessions.is_empty() {
       <p class="hint">"Each one that you add is listed here."</p>
+    } else if matches.is_sample {
+      <p class="hint">"These are made up. Add one to start your own match."</p>
     }
     <ol tabindex="-1" key={matches.current.id}>
       // With the text in the key, a half-made correction can't pass to another possession.
@@ -46,7 +48,9 @@ view Line(index: Int, possession: Possession) {
 
   <li>
     <span class="hint number">"{index + 1}."</span>
-    if @is_correcting {
+    if matches.is_sample {
+      <div class="played"><Chain possession={possession}/></div>
+    } else if @is_correcting {
       <Correction index={index} possession={possession} on.close={@is_correcting = false}/>
     } else {
       <div class="played"><Chain possession={possession}/></div>

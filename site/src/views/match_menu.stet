@@ -10,6 +10,13 @@ type Naming = new_match | this_match
 pub view MatchMenu() {
   var naming: Naming? = none
 
+  // The sample can open behind the dialog, if another tab deletes the match that's being renamed.
+  task stop_renaming {
+    run while @naming == :this_match and matches.is_sample
+
+    @naming = none
+  }
+
   fn start(name: Str) {
     matches.apply(:start(name))
     if sorting.is_sorted { sorting.toggle() }
@@ -35,7 +42,7 @@ pub view MatchMenu() {
       </menus.RadioItem>
     }
     <hr/>
-    <menus.MenuItem on.click={@naming = :this_match}>"Rename this match"</menus.MenuItem>
+    <menus.MenuItem disabled={matches.is_sample} on.click={@naming = :this_match}>"Rename this match"</menus.MenuItem>
     <menus.MenuItem on.click={delete()}>"Delete this match"</menus.MenuItem>
   </menus.Menu>
   <button on.click={@naming = :new_match}><Icon name={icons.plus}/>"New match"</button>

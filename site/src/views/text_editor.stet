@@ -7,12 +7,13 @@ import ./unsaved { Unsaved }
 
 pub view TextEditor(on.close) {
   var opened = matches.current
-  var text = notation.write_lines(matches.possessions)
+  var first_text = if matches.is_sample { "" } else { notation.write_lines(matches.possessions) }
+  var text = @first_text
   var bad_line: BadLine? = none
   var marks: List<Mark> = []
 
-  live is_edited = @text != notation.write_lines(@opened.possessions)
-  live is_outdated = not matches.all.has(@opened)
+  live is_edited = @text != @first_text
+  live is_outdated = not (@opened.is_sample() or matches.all.has(@opened))
 
   task forget_mistake {
     restart on @text
@@ -54,9 +55,10 @@ pub view TextEditor(on.close) {
   if @is_edited { <Unsaved/> }
   <dialog.AlertDialog aria-label="Edit as text" on.close={dismiss()}>
     <form on.submit={save()}>
-      <h2>{@opened.name}</h2>
+      <h2>if @opened.is_sample() { "Start your own match" } else { "{@opened.name}" }</h2>
       <p class="hint">
-        "One possession on each line, such as 4 8 10 shot. Paste in your notes, or copy these to keep."
+        "One possession on each line, such as 4 8 10 shot. Paste in your notes"
+        if @opened.is_sample() { "." } else { ", or copy these to keep." }
         " To reach the buttons by keyboard, press Escape and then Tab."
       </p>
       // Escape frees the Tab key in this field, so it mustn't also close the dialog.
