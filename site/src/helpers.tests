@@ -4,10 +4,13 @@ import test_tabs { BrowserTab, css, open_blank_tab, role }
 import ./rules/notation
 import ./rules/season { Match }
 
-// Opens the page with one saved match, which has these lines. It goes where earlier versions saved,
-// since a test can't write to :unsent before the page has opened.
+// Opens the page with one saved match, which has these lines.
 pub fn open_with(lines: Str, on_phone: Bool = false) -> BrowserTab {
-  only = Match { id: 7, name: "Rovers", possessions: notation.parse_lines(lines) }
+  open_saved(Match { id: 7, name: "Rovers", possessions: notation.parse_lines(lines) }, on_phone: on_phone)
+}
+
+// It goes where earlier versions saved, since a test can't write to :unsent before the page opens.
+pub fn open_saved(only: Match, on_phone: Bool = false) -> BrowserTab {
   tab = open_blank_tab()
   if on_phone {
     tab.resize(390, 800)

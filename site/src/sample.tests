@@ -1,6 +1,9 @@
 // The sample is for looking at, and what the coach enters is kept out of it.
 import test_tabs { BrowserTab, css, open_tab, role }
-import ./helpers { delete_match, enter, switch_match, totals }
+import ./helpers { delete_match, enter, open_saved, start_match, switch_match, totals }
+import ./rules/notation
+import ./rules/sample
+import ./rules/season { Match }
 
 with test_tabs
 
@@ -68,4 +71,49 @@ test "a half-typed name is dropped if the sample takes its match's place" {
   delete_match(open_tab("/"))
   expect not first.is_visible("Name of the match")
   expect_only_the_sample(first)
+}
+
+test "a sample that was added to is an ordinary match, even once the additions are removed" {
+  possessions = sample.possessions + [notation.parse("4 8 4 shot")]
+  tab = open_saved(Match { id: 1, name: "Sample match", possessions })
+  expect totals(tab) == "33 118 14 3"
+  enter(tab, "7 9 loss")
+  expect totals(tab) == "34 119 14 3" and tab.is_visible("Match: Sample match")
+
+  for number in [34, 33] { tab.press_in("Remove possession {number}", "enter") }
+  tab.reload()
+  enter(tab, "7 9 loss")
+  expect totals(tab) == "33 117 13 3"
+}
+
+test "a match that the coach names Sample match is ordinary, though it has the same possessions" {
+  tab = open_saved(Match { id: 1, name: "Rovers", possessions: sample.possessions })
+  if each(true, false) {
+    tab.click("Match: Rovers")
+    tab.click("Rename this match")
+    tab.type("Name of the match", "Sample match")
+    tab.click("Rename")
+  } else {
+    start_match(tab, "Sample match")
+    tab.click("Edit as text")
+    tab.paste("All possessions", notation.write_lines(sample.possessions))
+    tab.click("Save")
+  }
+
+  tab.reload()
+  enter(tab, "7 9 loss")
+  expect totals(tab) == "33 117 13 3" and tab.is_visible("Match: Sample match")
+}
+
+test "a sample that an earlier version only laid out is still the sample" {
+  tab = open_saved(Match {
+    id: 1,
+    name: "Sample match",
+    possessions: sample.possessions,
+    placements: [season.Placement { shirt: 4, x: 50, y: 60 }],
+  })
+
+  enter(tab, "4 8 4 shot")
+  expect totals(tab) == "1 2 1 0"
+  expect tab.attribute("Player 4", "transform") == "translate(50.0 60.0)"
 }

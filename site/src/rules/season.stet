@@ -13,6 +13,9 @@ pub data Match {
   name: Text,
   possessions: List<Possession> = [],
   placements: List<Placement> = [],
+  // The coach has changed their own match back into a copy of the sample. It's optional so that
+  // every other match is saved just as earlier versions saved it.
+  is_lookalike: Bool? = none,
 }
 
 pub type Season { pub readonly matches: List<Match>, open: Int, next_id: Int }
@@ -35,7 +38,10 @@ pub fn Season.with_sample() -> Season {
 
 // Earlier versions let the coach change the sample, which made it a match of their own.
 pub fn Match.is_sample(self) -> Bool {
-  @id == sample.id and @name == sample.name and @possessions == sample.possessions
+  @id == sample.id
+    and @name == sample.name
+    and @possessions == sample.possessions
+    and @is_lookalike != true
 }
 
 pub fn Season.open_match(self) -> Match {
@@ -120,7 +126,8 @@ spec fn does_just(id: Int, change: Change, was: Season, now: Season) -> Bool {
       and after == Match { ..before, placements: after.placements }
       and after.placements
         == before.placements.filter(other => other.shirt != placement.shirt) + [placement]
-    :rename(name) => changes_only(index, was, now) and after == Match { ..before, name }
+    :rename(name) => changes_only(index, was, now)
+      and after == Match { ..before, name, is_lookalike: after.is_lookalike }
     :start(name) => adds_match(name, [], was, now)
     :delete => deletes_match(index, was, now)
   }
@@ -145,9 +152,10 @@ pub fn Season.apply(edit self, id: Int, change: Change) {
   // The coach never loses anything from a match that they weren't changing.
   claim every listed in old @matches { listed.id == id or @matches.has(listed) }
 
-  // Nothing is ever counted along with the sample's possessions, and it keeps its name.
+  // Nothing is ever counted along with the sample's possessions, and it keeps its name. Nor does a
+  // coach's match ever turn into the sample.
   claim every was in old @matches {
-    every now in @matches { now.id != was.id or not was.is_sample() or now.is_sample() }
+    every now in @matches { now.id != was.id or now.is_sample() == was.is_sample() }
   }
 
   if change is not (:start(_) | :delete) {
@@ -178,6 +186,10 @@ pub fn Season.apply(edit self, id: Int, change: Change) {
     :rename(name) => @matches[@open].name = name
     :start(name) => @start(name)
     :delete => @delete(id)
+  }
+
+  if change is not (:place(_) | :start(_) | :delete) and @matches[@open].is_sample() {
+    @matches[@open].is_lookalike = true
   }
 }
 
