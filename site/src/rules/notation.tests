@@ -68,3 +68,8 @@ test "notes in any style of list are read as they were meant, or refused" (plays
     expect understood == possession
   }
 }
+
+test "a time isn't read as two shirts" {
+  line = each("12.30 4 8 shot", "12:30 4 8 shot", "4.8.10 shot")
+  expect parse(line) fails _
+}
