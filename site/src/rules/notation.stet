@@ -73,6 +73,15 @@ fn is_numbered(line: Str) -> Bool {
     and (next.is_space() or next == '\u{a0}')
 }
 
+// A period or a colon comes directly between two digits, as in "12.30".
+fn has_time(typed: [Char]) -> Bool {
+  for i in 2..typed.size {
+    if typed[i - 2].is_digit() and typed[i - 1] is '.' | ':' and typed[i].is_digit() { return true }
+  }
+
+  false
+}
+
 fn shirt_named(word: Str) -> Shirt? {
   if word.size > 2 { return none }
   Shirt.of(try word.to_int())
@@ -114,6 +123,7 @@ pub fn parse(line: Str, pressed: Ending? = none) -> Possession fails Mistake {
   claim succeeds
     == (is_on_one_line(line.chars.remaining())
       and not is_numbered(line)
+      and not has_time(line.chars.remaining())
       and is_well_formed(words_of(line), pressed))
 
   if spans_lines(line.char_list()) { fail Mistake.two_lines }

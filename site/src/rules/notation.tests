@@ -73,3 +73,9 @@ test "a time isn't read as two shirts" {
   line = each("12.30 4 8 shot", "12:30 4 8 shot", "4.8.10 shot")
   expect parse(line) fails _
 }
+
+test "no time is read as shirts, wherever it stands" (minute: Shirt, second: Shirt) {
+  time = "{minute}{each(".", ":")}{second.zero_pad(each(1, 2))}"
+  line = each("T 4 8 shot", "4 T 8 shot", "4 8 T", "T").replace("T", time)
+  expect parse(line, pressed: :shot) fails _
+}
