@@ -1,5 +1,5 @@
 import test_tabs { css, open_tab, role }
-import ./helpers { enter, logged, open_sorted, open_with }
+import ./helpers { enter, logged, open_sorted, open_with, totals }
 
 with test_tabs
 
@@ -100,6 +100,25 @@ test "every field takes a pasted line, and none makes a pass out of a line break
     tab.click(role(:button, button))
     expect tab.count(css("[data-link='8>9']")) == if gap == " " { 1 } else { 0 }
   }
+}
+
+test "every field refuses a time, but takes a period at the end" {
+  set_time_limit(120s)
+  (opener, field, button) = each(possession_fields)
+  tab = open_with(if field == "Possession 1" { "7 loss" } else { "" })
+  before = totals(tab)
+  (first_line, prefix) = if field == "All possessions" { ("7 loss\n", "Line 2: ") } else { ("", "") }
+  tab.click(opener)
+  for line in ["12.30 4 8 shot", "12:30 4 8 shot", "4.8.10 shot"] {
+    tab.type(field, first_line + line)
+    tab.click(role(:button, button))
+    expect tab.texts(role(:alert)) == [prefix + "Leave out times, and put spaces between shirts."]
+    expect totals(tab) == before
+  }
+
+  tab.type(field, "4 8 shot.")
+  tab.click(role(:button, button))
+  expect totals(tab) == "1 1 1 0"
 }
 
 test "whatever was picked is forgotten once it has left the match" {

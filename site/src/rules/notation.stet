@@ -8,6 +8,7 @@ pub type Mistake =
   | two_lines
   | pasted_lines
   | numbered
+  | timed
   | not_a_shirt(Text)
   | unknown_word(Text)
   | passed_to_self(Shirt)
@@ -20,6 +21,7 @@ pub table Mistake.advice(self) -> Text {
   :two_lines                   => "A hidden line break comes between these shirts. Retype the line."
   :pasted_lines                => "That’s more than one line. Paste it into Edit as text."
   :numbered                    => "Leave out the line’s number. If it’s a shirt, drop the period."
+  :timed                       => "Leave out times, and put spaces between shirts."
   :not_a_shirt(word)           => "Shirts go up to 99. Is a space missing in {word}?"
   :unknown_word(word)          => "“{word}” isn’t a shirt number, or shot, goal or loss."
   :passed_to_self(shirt)       => "{shirt} can’t pass to {shirt}. Type a dribble as one touch."
@@ -127,6 +129,7 @@ pub fn parse(line: Str, pressed: Ending? = none) -> Possession fails Mistake {
       and is_well_formed(words_of(line), pressed))
 
   if spans_lines(line.char_list()) { fail Mistake.two_lines }
+  if has_time(line.char_list()) { fail Mistake.timed }
   if is_numbered(line) { fail Mistake.numbered }
 
   var shirts = List<Shirt>(), ending: Ending? = none

@@ -1,7 +1,7 @@
 import ./helpers { Play, possessions_from }
 
 test "a possession can be typed in several ways" {
-  line = each("4 8 10 shot", "4-8-10 S", " 4, 8, 10s ", "04>8 → 10 Shot.", "4\u{a0}8.10\tSHOT")
+  line = each("4 8 10 shot", "4-8-10 S", " 4, 8, 10s ", "04>8 → 10 Shot.", "4\u{a0}8. 10\tSHOT")
   expect parse(line) == Possession { shirts: [4, 8, 10], ending: :shot }
 }
 
@@ -56,7 +56,7 @@ expect shirts_so_far("4 1 1") == [4, 1] and shirts_so_far("4 1 10 sh") == [4, 1,
 
 test "the number of a line in a list isn't read as a shirt" {
   expect parse_lines("1. 4 8 shot\n2. 7 9 loss") fails BadLine { number: 1, mistake: :numbered }
-  expect parse(each("4.8.10 s", "4 8. 10. Shot.")).shirts == [4, 8, 10]
+  expect parse(each("4 .8 .10 s", "4 8. 10. Shot.")).shirts == [4, 8, 10]
 }
 
 test "notes in any style of list are read as they were meant, or refused" (plays: List<Play>) {
@@ -71,11 +71,13 @@ test "notes in any style of list are read as they were meant, or refused" (plays
 
 test "a time isn't read as two shirts" {
   line = each("12.30 4 8 shot", "12:30 4 8 shot", "4.8.10 shot")
-  expect parse(line) fails _
+  expect parse(line) fails Mistake.timed
 }
 
 test "no time is read as shirts, wherever it stands" (minute: Shirt, second: Shirt) {
   time = "{minute}{each(".", ":")}{second.zero_pad(each(1, 2))}"
   line = each("T 4 8 shot", "4 T 8 shot", "4 8 T", "T").replace("T", time)
-  expect parse(line, pressed: :shot) fails _
+  expect parse(line, pressed: :shot) fails Mistake.timed
 }
+
+expect parse("12 - 4 8 shot").shirts == [12, 4, 8]
