@@ -107,7 +107,12 @@ test "every field refuses a time, but takes a period at the end" {
   (opener, field, button) = each(possession_fields)
   tab = open_with(if field == "Possession 1" { "7 loss" } else { "" })
   before = totals(tab)
-  (first_line, prefix) = if field == "All possessions" { ("7 loss\n", "Line 2: ") } else { ("", "") }
+  (first_line, prefix) = if field == "All possessions" {
+    ("7 loss\n", "Line 2: ")
+  } else {
+    ("", "")
+  }
+
   tab.click(opener)
   for line in ["12.30 4 8 shot", "12:30 4 8 shot", "4.8.10 shot"] {
     tab.type(field, first_line + line)

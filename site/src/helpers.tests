@@ -6,7 +6,10 @@ import ./rules/season { Match }
 
 // Opens the page with one saved match, which has these lines.
 pub fn open_with(lines: Str, on_phone: Bool = false) -> BrowserTab {
-  open_saved(Match { id: 7, name: "Rovers", possessions: notation.parse_lines(lines) }, on_phone: on_phone)
+  open_saved(
+    Match { id: 7, name: "Rovers", possessions: notation.parse_lines(lines) },
+    on_phone: on_phone,
+  )
 }
 
 // It goes where earlier versions saved, since a test can't write to :unsent before the page opens.

@@ -1,5 +1,5 @@
 // Each tab keeps its own match open, and shows what the others save.
-import test_tabs { BrowserTab, css, open_tab }
+import test_tabs { BrowserTab, css, open_tab, role, wait }
 import ./helpers { delete_match, enter, open_with, start_match, switch_match, totals }
 
 with test_tabs
@@ -58,4 +58,55 @@ test "however a tab came to its match, nothing that's done to other matches move
   expect shown(tab) == "City: 1 1 1 1" and shown(other) == "United: 0 0 0 0"
   switch_match(tab, "Rovers")
   expect shown(tab) == "Rovers: 2 2 1 0"
+}
+
+test "a new tab opens the match that was last opened or changed" {
+  set_time_limit(120s)
+  (first, second) = (open_with("4 8 shot"), open_tab("/"))
+  start_match(first, "City")
+  switch_match(second, "Rovers")
+  expect shown(open_tab("/")) == "Rovers: 1 1 1 0"
+
+  // Neither a reload nor a correction that changes nothing counts, or costs another tab its Undo.
+  enter(first, "7 9 goal")
+  second.reload()
+  second.click("Correct possession 1")
+  second.press("enter")
+  expect shown(open_tab("/")) == "City: 1 1 1 1" and not first.is_disabled("Undo")
+}
+
+test "a tab whose match is deleted elsewhere opens the newest that's left, and says so" {
+  set_time_limit(120s)
+  notice = "Another tab deleted your open match, so “United” was opened."
+  (tab, other) = (open_with("4 8 shot"), open_tab("/"))
+  for name in ["City", "United"] { start_match(other, name) }
+  switch_match(other, "Rovers")
+  delete_match(other)
+  tab.set_reduced_motion(true)
+  wait(20s)
+  expect shown(tab) == "United: 0 0 0 0" and tab.is_visible(notice) and not other.is_visible(notice)
+  other.click("Undo")
+  expect shown(tab) == "United: 0 0 0 0" and shown(other) == "Rovers: 1 1 1 0"
+}
+
+test "a new match has the layout of its own tab's match, and Undo goes back to that" {
+  (tab, other) = (open_with("1 6 loss"), open_tab("/"))
+  start_match(other, "City")
+  tab.press_in("Player 6", "left")
+  enter(other, "4 8 shot")
+  start_match(tab, "United")
+  tab.type("Add a possession", "6")
+  expect tab.attribute("Player 6", "transform") == "translate(320.0 525.0)"
+  tab.click("Undo")
+  expect shown(tab) == "Rovers: 1 1 0 0"
+}
+
+test "a tab can start and open matches while the browser's storage is full" {
+  tab = open_with("4 8 shot")
+  tab.set_storage_full(true)
+  start_match(tab, "City")
+  enter(tab, "7 9 goal")
+  expect shown(tab) == "City: 1 1 1 1"
+  switch_match(tab, "Rovers")
+  expect shown(tab) == "Rovers: 1 1 1 0"
 }

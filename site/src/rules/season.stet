@@ -1,4 +1,5 @@
-// All that's saved: the coach's matches, and which of them is open.
+// All that's saved: the coach's matches, and the open one, which is the last that any tab opened or
+// changed.
 import json { Json }
 import ./possession { Possession, Shirt }
 import ./sample
@@ -45,10 +46,22 @@ pub fn Match.is_sample(self) -> Bool {
 }
 
 pub fn Season.open_match(self) -> Match {
-  // The page shows the match that the other claims call open.
+  // A new tab shows the match that the other claims call open.
   claim result == @matches[@open]
 
   @matches[@open]
+}
+
+// `kept` is the id of the match that a tab had open, or none for a new tab.
+pub fn Season.match_to_show(self, kept: Int?) -> Match {
+  // A tab keeps its match for as long as that's there, whatever else has changed.
+  claim every listed in @matches { listed.id != kept or result == listed }
+  claim if not @matches.any(listed => listed.id == kept) {
+    result == @matches[if kept is none { @open } else { @matches.size - 1 }]
+  }
+
+  id = kept else return @open_match()
+  @matches[@matches.find_where(listed => listed.id == id) else (@matches.size - 1)]
 }
 
 // A change that names a possession also says what the person saw there.
@@ -213,7 +226,7 @@ fn Season.delete(edit self, id: Int) {
   @open = @matches.size - 2
   _ = @matches.remove(index)
 
-  // Another tab may have opened a different match, and be typing into it.
+  // If a different match was open, it stays open.
   @switch_to(open_id)
 }
 

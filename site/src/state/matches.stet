@@ -14,8 +14,11 @@ live inherited = storage.slot("season", Season.with_sample())
 live saved =
   storage.slot("season", @inherited.value, area: :unsent, on.outside_change: @history.clear())
 
+// The id of this tab's own match. It's only read through `found`, which is none in a new tab.
+live own_id = storage.slot("open_match", 0, area: :session, shows_notice: false)
+
 pub live all = @saved.value.matches
-pub live current = @saved.value.open_match()
+pub live current = @saved.value.match_to_show(@own_id.found)
 pub live is_sample = @current.is_sample()
 pub live possessions = @current.possessions
 pub live links = weave(@possessions)
@@ -26,19 +29,48 @@ pub live has_failed_to_save = @saved.has_failed
 pub live can_undo = @history.can_undo()
 pub live can_redo = @history.can_redo()
 
-pub fn open(id: Int) { @saved.change(latest => latest.switch_to(id)) }
+// A tab that's new, or has lost its match, holds on to the one that it shows now. It doesn't save
+// the season, which would clear the other tabs' Undo.
+task settle {
+  run while @own_id.found != @current.id
+
+  // The notice stays, since the coach was in another tab when it came.
+  if @own_id.found is not none and not @is_unreadable {
+    toasts.show(
+      "Another tab deleted your open match, so “{@current.name}” was opened.",
+      duration: 0s,
+    )
+  }
+
+  @own_id.set(@current.id)
+}
+
+fn show_open_match() { @own_id.set(@saved.value.open_match().id) }
+
+pub fn open(id: Int) {
+  @saved.change(latest => latest.switch_to(id))
+  @own_id.set(id)
+}
 
 // Changes the match that this tab shows.
 pub fn apply(change: Change) { apply_to(@current.id, change) }
 
 pub fn apply_to(id: Int, change: Change) {
+  shown = @current.id
   before = @saved.change(latest => {
+    last_opened = latest.open_match().id
+
+    // A new match takes its layout from this tab's, and Undo comes back to this tab's.
+    latest.switch_to(shown)
     unchanged = copy latest
     latest.apply(id, change)
+    if latest == unchanged { latest.switch_to(last_opened) }
     unchanged
   })
 
-  if before != @saved.value { @history.record(before) }
+  if @all == before.matches { return }
+  @history.record(before)
+  show_open_match()
   if @all.size > before.matches.size and change is not :start(_) {
     toasts.show("Started a new match, “{@current.name}”.")
   }
@@ -59,4 +91,7 @@ pub fn redo_change() {
   if @history.redo(edit restored) { restore(restored) }
 }
 
-fn restore(version: Season) { @saved.change(latest => latest.restore(version)) }
+fn restore(version: Season) {
+  @saved.change(latest => latest.restore(version))
+  show_open_match()
+}

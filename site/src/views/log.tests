@@ -1,5 +1,7 @@
 import test_tabs { css, open_tab, role }
-import ../helpers { enter, logged, open_with, sparks, start_match, totals }
+import ../helpers {
+  delete_match, enter, logged, open_with, sparks, start_match, switch_match, totals,
+}
 
 with test_tabs
 
@@ -46,14 +48,16 @@ test "a half-made correction never lands on the possession that takes its number
   expect logged(tab) == ["7 9 goal", "4 8 9 loss"]
 }
 
-test "nor does it land on the same possession in a match that another tab opens" {
+test "nor does it land on the same possession in the match that opens when its own is deleted" {
   (first, second) = (open_with("4 8 shot"), open_tab("/"))
   start_match(first, "City")
   enter(first, "4 8 shot")
   first.click("Correct possession 1")
   first.type("Possession 1", "1 2 loss")
-  second.click("Match: City")
-  second.click("Rovers")
+  switch_match(second, "Rovers")
+  expect first.value("Possession 1") == "1 2 loss" and first.is_visible("Match: City")
+  switch_match(second, "City")
+  delete_match(second)
   expect logged(first) == ["4 8 shot"] and first.count(css(".log input")) == 0
 }
 

@@ -42,7 +42,9 @@ pub view MatchMenu() {
       </menus.RadioItem>
     }
     <hr/>
-    <menus.MenuItem disabled={matches.is_sample} on.click={@naming = :this_match}>"Rename this match"</menus.MenuItem>
+    <menus.MenuItem disabled={matches.is_sample} on.click={@naming = :this_match}>
+      "Rename this match"
+    </menus.MenuItem>
     <menus.MenuItem on.click={delete()}>"Delete this match"</menus.MenuItem>
   </menus.Menu>
   <button on.click={@naming = :new_match}><Icon name={icons.plus}/>"New match"</button>

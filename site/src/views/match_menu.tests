@@ -1,5 +1,5 @@
 import test_tabs { open_tab }
-import ../helpers { enter, logged, open_with, start_match, totals }
+import ../helpers { enter, logged, open_with, start_match, switch_match, totals }
 
 with test_tabs
 
@@ -47,8 +47,7 @@ test "deleting a match leaves open the one that another tab has moved to" {
   start_match(first, "City")
   first.click("Match: City")
   first.click("Delete this match")
-  second.click("Match: City")
-  second.click("Rovers")
+  switch_match(second, "Rovers")
   first.click("Delete")
   enter(second, "7 9 goal")
   expect logged(second) == ["7 9 goal", "4 8 shot"]
@@ -62,5 +61,6 @@ test "a half-typed name never lands on the match that another tab opens" {
   first.click("Rename this match")
   first.type("Name of the match", "Rovers, away")
   start_match(second, "City")
-  expect first.value("Name of the match") == "City"
+  first.click("Rename")
+  expect first.is_visible("Match: Rovers, away") and second.is_visible("Match: City")
 }

@@ -55,7 +55,9 @@ pub view TextEditor(on.close) {
   if @is_edited { <Unsaved/> }
   <dialog.AlertDialog aria-label="Edit as text" on.close={dismiss()}>
     <form on.submit={save()}>
-      <h2>if @opened.is_sample() { "Start your own match" } else { "{@opened.name}" }</h2>
+      <h2>
+        if @opened.is_sample() { "Start your own match" } else { "{@opened.name}" }
+      </h2>
       <p class="hint">
         "One possession on each line, such as 4 8 10 shot. Paste in your notes"
         if @opened.is_sample() { "." } else { ", or copy these to keep." }
