@@ -272,6 +272,16 @@ test "a change to a possession that's no longer there does nothing" {
   expect season == before
 }
 
+test "what's aimed at a match that Undo took back doesn't land in the next one" {
+  var season = Season.with_sample()
+  season.apply(sample.id, :start("City"))
+  city = season.open_match().id
+  season.restore(Season.with_sample())
+  season.apply(sample.id, :start("United"))
+  season.apply(city, :add(Possession { shirts: [7, 9], ending: :goal }))
+  expect season.open_match().name == "My match"
+}
+
 test "what an earlier version of the page saved is still read, and written the same way" {
   saved = `{"matches":[{"id":2,"name":"Rovers","possessions":[{"shirts":[4,8],"ending":"goal"}],`
     + `"placements":[{"shirt":4,"x":50,"y":60}]},`
