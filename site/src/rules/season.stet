@@ -165,6 +165,12 @@ pub fn Season.apply(edit self, id: Int, change: Change) {
   // The coach never loses anything from a match that they weren't changing.
   claim every listed in old @matches { listed.id == id or @matches.has(listed) }
 
+  // A new match never gets an id that has been given out before.
+  claim @next_id >= old @next_id
+  claim every now in @matches {
+    now.id >= old @next_id or (old @matches).any(was => was.id == now.id)
+  }
+
   // Nothing is ever counted along with the sample's possessions, and it keeps its name. Nor does a
   // coach's match ever turn into the sample.
   claim every was in old @matches {
@@ -244,6 +250,9 @@ pub fn Season.switch_to(edit self, id: Int) {
 // Goes to another version of the season, for Undo or Redo.
 pub fn Season.restore(edit self, version: Season) {
   claim @matches == version.matches
+
+  // No id is given out again, since another tab may still know a match by it.
+  claim @next_id >= old @next_id
 
   // If that alters a match or brings one back, the coach is shown it.
   claim (every listed in @matches { (old @matches).has(listed) })
