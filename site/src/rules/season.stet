@@ -259,7 +259,11 @@ pub fn Season.restore(edit self, version: Season) {
     or not (old @matches).has(@matches[@open])
 
   altered = version.matches.find_where(listed => not @matches.has(listed))
-  self = Season { ..version, open: altered else version.open }
+  self = Season {
+    ..version,
+    open: altered else version.open,
+    next_id: max(@next_id, version.next_id),
+  }
 }
 
 test "no changes leave two matches with one id, or none open" (changes: List<Change>) {

@@ -87,6 +87,25 @@ test "nothing that's done in a tab that's behind harms what it hasn't seen" {
   expect now.matches[0].possessions.has(notation.parse("5 6 loss"))
 }
 
+test "a tab that hasn't heard of its match's deletion adds to no other, and says what it did" {
+  tab = open_with("4 8 shot")
+  text = `{"matches":[{"id":8,"name":"City"},{"id":9,"name":"United"}],"open":0,"next_id":10}`
+  tab.store(:unsent, "season", text, is_heard: false)
+  newer = stored_season(tab)
+  step = each("add", "move", "reload")
+  match step {
+    "add" => enter(tab, "7 9 goal")
+    "move" => tab.press_in("Player 4", "left")
+    else => tab.reload()
+  }
+
+  expect stored_season(tab).matches[..2] == newer.matches
+  expect tab.is_visible(if step == "add" { "Match: My match" } else { "Match: United" })
+  expect tab.is_visible("Started a new match, “My match”.") == (step == "add")
+  expect tab.is_visible("Another tab deleted your open match, so “United” was opened.")
+    == (step != "add")
+}
+
 test "catching up keeps what a full browser couldn't save" {
   tab = open_with("")
   tab.set_storage_full(each(true, false))
