@@ -30,6 +30,21 @@ pub fn enter(tab: BrowserTab, line: Str) {
   tab.press("enter")
 }
 
+// A test can only drag text that's on the page. So this picks it up in Edit as text, and cancels
+// that on the way to the field.
+pub fn drop_text(tab: BrowserTab, field: Str, text: Str) {
+  tab.click("Edit as text")
+  tab.type("All possessions", "")
+  tab.paste("All possessions", text)
+  tab.press("ctrl+a")
+  tab.point_at("All possessions", 48.0, 18.0)
+  tab.pointer_down()
+  tab.point_at("All possessions", 200.0, 30.0)
+  tab.fire_event("Cancel", "click")
+  for x in [20.0, 30.0] { tab.point_at(field, x, 10.0) }
+  tab.pointer_up()
+}
+
 pub fn start_match(tab: BrowserTab, name: Str) {
   tab.click("New match")
   tab.type("Name of the match", name)

@@ -1,5 +1,5 @@
 import test_tabs { css, open_tab, role }
-import ../helpers { enter, open_with, sparks, totals }
+import ../helpers { drop_text, enter, open_with, sparks, totals }
 
 with test_tabs
 
@@ -70,6 +70,13 @@ test "a half-typed possession is sketched on the pitch, but counts for nothing" 
 test "two pasted lines aren't joined into one possession" {
   tab = open_with("")
   tab.paste("Add a possession", "4 8\n9 10 shot")
+  expect tab.value("Add a possession") == ""
+  expect tab.texts(role(:alert)) == ["That’s more than one line. Paste it into Edit as text."]
+}
+
+test "nor are two dropped lines" {
+  tab = open_with("")
+  drop_text(tab, "Add a possession", "4 8\n9 10 shot")
   expect tab.value("Add a possession") == ""
   expect tab.texts(role(:alert)) == ["That’s more than one line. Paste it into Edit as text."]
 }
