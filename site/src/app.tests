@@ -1,5 +1,5 @@
 import test_tabs { css, open_tab, role }
-import ./helpers { enter, logged, open_sorted, open_with, totals }
+import ./helpers { drop_text, enter, logged, open_sorted, open_with, totals }
 
 with test_tabs
 
@@ -99,6 +99,25 @@ test "every field takes a pasted line, and none makes a pass out of a line break
     tab.paste(field, "4 8{gap}9 10 shot")
     tab.click(role(:button, button))
     expect tab.count(css("[data-link='8>9']")) == if gap == " " { 1 } else { 0 }
+  }
+}
+
+test "a one-line field does with dropped text just what it does with pasted text" {
+  set_time_limit(240s)
+  (opener, field, _) = each(possession_fields[..2])
+  tab = open_with("7 loss")
+  tab.click(opener)
+  gaps = ["\n", " ", "\r\n", "\r", "\u{b}", "\u{c}", "\u{85}", "\u{2028}", "\u{2029}"]
+  for text in gaps.map(gap => "4 8{gap}9 10 shot") + ["4 8 shot\n", "4 8\nshot", "12.30 4 8 shot"] {
+    outcomes = [true, false].map(is_dropped => {
+      // A good paste clears the last advice.
+      tab.paste(field, "4")
+      tab.type(field, "")
+      if is_dropped { drop_text(tab, field, text) } else { tab.paste(field, text) }
+      (tab.value(field), tab.texts(role(:alert)))
+    })
+
+    expect outcomes[0] == outcomes[1]
   }
 }
 
