@@ -60,7 +60,8 @@ fn spans_lines(typed: [Char]) -> Bool {
   typed[first..last].any(is_line_break)
 }
 
-// A one-line field turns a pasted line break into a space, so `parse` would never see it.
+// A one-line field turns a pasted or dropped line break into a space, so `parse` would never see
+// it.
 pub fn mistake_in_paste(pasted: Str) -> Mistake? {
   claim (result is none) == is_on_one_line(pasted.chars.remaining())
 

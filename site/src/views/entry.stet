@@ -32,6 +32,12 @@ pub view Entry() {
     Window.focus("entry")
   }
 
+  // A drop comes here from on.beforeinput, since on.drop would keep good text out of the field too.
+  fn check_insertion(event: TextEvent) {
+    @mistake = notation.mistake_in_paste(event.text)
+    if @mistake is not none { event.prevent_default() }
+  }
+
   if not @line.is_blank() { <Unsaved/> }
   <form class="panel" on.submit={add(none)}>
     <h2><label for="entry">"Add a possession"</label></h2>
@@ -45,10 +51,8 @@ pub view Entry() {
       aria-invalid={@mistake is not none}
       value={edit @line}
       on.input={@mistake = none}
-      on.paste={
-        @mistake = notation.mistake_in_paste(event.text)
-        if @mistake is not none { event.prevent_default() }
-      }
+      on.paste={check_insertion(event)}
+      on.beforeinput={if event.input_type == "insertFromDrop" { check_insertion(event) }}
     />
     <div class="endings">
       for ending in Ending.all {

@@ -84,6 +84,11 @@ view Correction(index: Int, possession: Possession, on.close) {
     on.close()
   }
 
+  fn check_insertion(event: TextEvent) {
+    @mistake = notation.mistake_in_paste(event.text)
+    if @mistake is not none { event.prevent_default() }
+  }
+
   if @line != notation.write(possession) { <Unsaved/> }
   <form on.submit={save()} on.keydown.escape={on.close()}>
     <input
@@ -91,10 +96,8 @@ view Correction(index: Int, possession: Possession, on.close) {
       autofocus
       autocomplete="off"
       value={edit @line}
-      on.paste={
-        @mistake = notation.mistake_in_paste(event.text)
-        if @mistake is not none { event.prevent_default() }
-      }
+      on.paste={check_insertion(event)}
+      on.beforeinput={if event.input_type == "insertFromDrop" { check_insertion(event) }}
     />
     <IconButton type="submit" label="Save possession {index + 1}" icon={icons.check}/>
     <IconButton
