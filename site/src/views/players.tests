@@ -1,5 +1,5 @@
 import test_tabs { BrowserTab, css }
-import ../helpers { open_with }
+import ../helpers { delete_match, enter, logged, open_with, start_match, switch_match }
 
 with test_tabs
 
@@ -44,4 +44,25 @@ test "a finger drags a player, and doesn't scroll the page" {
   tab.finger_move(css("#pitch"), 2.0, 2.0)
   tab.finger_up()
   expect spot_of_six(tab) == "translate(45.0 45.0)"
+}
+
+test "a long run of arrow keys leaves a deleted match within Undo's reach" {
+  set_time_limit(180s)
+  tab = open_with("4 8 shot")
+  start_match(tab, "City")
+  enter(tab, "1 6 loss")
+  switch_match(tab, "Rovers")
+  delete_match(tab)
+  tab.focus("Player 6")
+  for _ in 0..60 {
+    tab.press("left")
+    tab.press("right")
+  }
+
+  tab.press("up")
+  expect spot_of_six(tab) == "translate(340.0 505.0)"
+  tab.click("Undo")
+  expect spot_of_six(tab) == "translate(340.0 525.0)"
+  tab.click("Undo")
+  expect tab.is_visible("Match: Rovers") and logged(tab) == ["4 8 shot"]
 }
