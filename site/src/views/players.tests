@@ -1,4 +1,4 @@
-import test_tabs { BrowserTab, css }
+import test_tabs { BrowserTab, css, open_tab }
 import ../helpers { delete_match, enter, logged, open_with, start_match, switch_match }
 
 with test_tabs
@@ -65,4 +65,48 @@ test "a long run of arrow keys leaves a deleted match within Undo's reach" {
   expect spot_of_six(tab) == "translate(340.0 525.0)"
   tab.click("Undo")
   expect tab.is_visible("Match: Rovers") and logged(tab) == ["4 8 shot"]
+}
+
+test "a run of arrow keys is one step, which only a change, Undo or Redo ends" {
+  set_time_limit(120s)
+  (between, ends_run) = each(
+    ("nothing", false),
+    ("a look at another match", false),
+    ("a correction that changes nothing", false),
+    ("another player", true),
+    ("another match's player", true),
+    ("a drag", true),
+    ("a possession", true),
+    ("another tab's possession", true),
+    ("Undo", true),
+    ("Redo", true),
+  )
+  tab = open_with("1 6 loss")
+  start_match(tab, "City")
+  enter(tab, "1 6 loss")
+  for key in ["left", "up"] { tab.press_in("Player 6", key) }
+  match between {
+    "a look at another match" => for name in ["Rovers", "City"] { switch_match(tab, name) }
+    "a correction that changes nothing" => {
+      tab.click("Correct possession 1")
+      tab.press("enter")
+    }
+    "another player" => tab.press_in("Player 1", "left")
+    "another match's player" => switch_match(tab, "Rovers")
+    "a drag" => tab.drag("Player 6", css("#pitch"))
+    "a possession" => enter(tab, "4 8 shot")
+    "another tab's possession" => enter(open_tab("/"), "4 8 shot")
+    "Undo" => tab.click("Undo")
+    "Redo" => for button in ["Undo", "Redo"] { tab.click(button) }
+    else => {}
+  }
+
+  (paused_at, possessions) = (spot_of_six(tab), logged(tab))
+  for key in ["up", "left"] { tab.press_in("Player 6", key) }
+  ended_at = spot_of_six(tab)
+  tab.click("Undo")
+  expect spot_of_six(tab) == if ends_run { paused_at } else { "translate(340.0 525.0)" }
+  expect logged(tab) == possessions
+  tab.click("Redo")
+  expect spot_of_six(tab) == ended_at
 }
