@@ -2,17 +2,24 @@
 import storage
 import extra/undo
 import widgets/toasts
-import ../rules/season { Change, Season }
+import ../rules/possession { Shirt }
+import ../rules/season { Change, Placement, Season }
 import ../rules/web { weave }
 
+// Arrow keys that move one player in one match, with no other change between them.
+data Run { match_id: Int, shirt: Shirt }
+
 var history = undo.History<Season>.new(max_steps: 100)
+
+// The run, if any, that Undo's newest step is still taking in.
+var open_run: Run? = none
 
 // Earlier versions of the page saved here. This one starts from that, and never changes it.
 live inherited = storage.slot("season", Season.with_sample())
 
 // Only :unsent outlasts a killed browser. Undo mustn't erase what another tab has saved.
 live saved =
-  storage.slot("season", @inherited.value, area: :unsent, on.outside_change: @history.clear())
+  storage.slot("season", @inherited.value, area: :unsent, on.outside_change: forget_history())
 
 // The id of this tab's own match. It's only read through `found`, which is none in a new tab.
 live own_id = storage.slot("open_match", 0, area: :session, shows_notice: false)
@@ -55,7 +62,14 @@ pub fn open(id: Int) {
 // Changes the match that this tab shows.
 pub fn apply(change: Change) { apply_to(@current.id, change) }
 
-pub fn apply_to(id: Int, change: Change) {
+pub fn nudge(placement: Placement) {
+  apply_to(@current.id, :place(placement), run: Run {
+    match_id: @current.id,
+    shirt: placement.shirt,
+  })
+}
+
+pub fn apply_to(id: Int, change: Change, run: Run? = none) {
   shown = @current.id
   before = @saved.change(latest => {
     last_opened = latest.open_match().id
@@ -69,7 +83,8 @@ pub fn apply_to(id: Int, change: Change) {
   })
 
   if @all == before.matches { return }
-  @history.record(before)
+  if run is none or run != @open_run { @history.record(before) }
+  @open_run = run
   show_open_match()
   if @all.size > before.matches.size and change is not :start(_) {
     toasts.show("Started a new match, “{@current.name}”.")
@@ -93,5 +108,11 @@ pub fn redo_change() {
 
 fn restore(version: Season) {
   @saved.change(latest => latest.restore(version))
+  @open_run = none
   show_open_match()
+}
+
+fn forget_history() {
+  @history.clear()
+  @open_run = none
 }

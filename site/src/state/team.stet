@@ -51,5 +51,5 @@ pub fn put_down(pointer: Int) {
 pub fn let_go() { @grip = none }
 
 pub fn nudge(shirt: Shirt, across: F64, down: F64) {
-  matches.apply(:place(placement_at(shirt, @lineup.spot(shirt).moved(across, down))))
+  matches.nudge(placement_at(shirt, @lineup.spot(shirt).moved(across, down)))
 }
