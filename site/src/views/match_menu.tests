@@ -1,4 +1,4 @@
-import test_tabs { open_tab }
+import test_tabs { open_tab, role }
 import ../helpers { enter, logged, open_with, start_match, switch_match, totals }
 
 with test_tabs
@@ -63,4 +63,17 @@ test "a half-typed name never lands on the match that another tab opens" {
   start_match(second, "City")
   first.click("Rename")
   expect first.is_visible("Match: Rovers, away") and second.is_visible("Match: City")
+}
+
+test "the question before a deletion names the match that goes" {
+  (doomed, spared) = each(("City", "Rovers"), ("Rovers", "City"))
+  tab = open_with("4 8 shot")
+  start_match(tab, "City")
+  switch_match(tab, doomed)
+  tab.click("Match: {doomed}")
+  tab.click("Delete this match")
+  expect tab.is_visible("Delete “{doomed}”?")
+  tab.click("Delete")
+  tab.click("Match: {spared}")
+  expect tab.texts(role(:menuitemradio)) == [spared]
 }
