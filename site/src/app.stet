@@ -9,6 +9,7 @@ import ./views/entry { Entry }
 import ./views/link_table { LinkTable }
 import ./views/log { PossessionLog }
 import ./views/masthead { Masthead }
+import ./views/match_menu
 import ./views/pitch { Pitch }
 import ./views/shape_report { ShapeReport }
 import ./views/shape_rows { ShapeRows }
@@ -16,8 +17,10 @@ import ./views/signature { Signature }
 import ./views/sky { Sky }
 import ./views/unsaved { Unsaved }
 
-// No handler deletes a match unless the coach has said yes.
-claim before matches.apply_to(_, change) { change is not :delete or dialog.confirm returned true }
+// No handler deletes a match unless the coach has said yes to deleting that very match.
+claim before matches.apply_to(id, change) {
+  change is not :delete or any match_menu.confirm_deletion(asked) returned true { asked.id == id }
+}
 
 view Page() {
   <main class="dark">

@@ -2,6 +2,7 @@
 import icons { Icon }
 import widgets/dialog
 import widgets/menus
+import ../rules/season { Match }
 import ../state/matches
 import ../state/sorting
 
@@ -26,10 +27,8 @@ pub view MatchMenu() {
   action delete() {
     skip if running
 
-    (id, question) = (matches.current.id, "Delete “{matches.current.name}”?")
-    if await dialog.confirm(question, accept: "Delete", is_destructive: true) {
-      matches.apply_to(id, :delete)
-    }
+    doomed = matches.current
+    if await confirm_deletion(doomed) { matches.apply_to(doomed.id, :delete) }
   }
 
   <menus.Menu aria-label="Match: {matches.current.name}">
@@ -64,6 +63,13 @@ pub view MatchMenu() {
     />
     none => {}
   }
+}
+
+pub fn confirm_deletion(doomed: Match) -> Bool {
+  // It's only true if the coach said yes to a question that names this match.
+  claim if result { dialog.confirm("Delete “{doomed.name}”?") returned true }
+
+  await dialog.confirm("Delete “{doomed.name}”?", accept: "Delete", is_destructive: true)
 }
 
 view NameDialog(verb: Str, first: Str, on.name: Text, on.close) {
