@@ -53,6 +53,8 @@ test "the sample can be laid out and deleted, but not renamed or corrected" {
   expect tab.attribute("Player 6", "transform") == "translate(320.0 525.0)"
   expect_only_the_sample(tab)
   expect tab.count(css(".log li button")) == 0
+  tab.press_in("Edit as text", "tab")
+  expect tab.is_focused(css(".log ol"))
   tab.click("Match: Sample match")
   expect tab.is_disabled("Rename this match")
   tab.press("escape")

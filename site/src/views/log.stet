@@ -34,7 +34,8 @@ pub view PossessionLog() {
     } else if matches.is_sample {
       <p class="hint">"These are made up. Add one to start your own match."</p>
     }
-    <ol tabindex="-1" key={matches.current.id}>
+    // The sample's lines have no buttons, so the keyboard needs the list itself to scroll by.
+    <ol tabindex={if matches.is_sample { 0 } else { -1 }} key={matches.current.id}>
       // With the text in the key, a half-made correction can't pass to another possession.
       for index, possession in reverse matches.possessions key (index, notation.write(possession)) {
         <Line index={index} possession={possession}/>
