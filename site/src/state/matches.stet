@@ -36,13 +36,22 @@ pub live has_failed_to_save = @saved.has_failed
 pub live can_undo = @history.can_undo()
 pub live can_redo = @history.can_redo()
 
-// A tab that's new, or has lost its match, holds on to the one that it shows now. It doesn't save
-// the season, which would clear the other tabs' Undo.
-task settle {
-  run while @own_id.found != @current.id
+task open_first_match {
+  if @own_id.found is not none { return }
+  show_open_match()
+
+  // After a crash, the newest save is still on its way from the disk. In Chromium, this read
+  // ends after that one.
+  _ = await Storage.files("")
+  show_open_match()
+}
+
+// This doesn't save the season, which would clear the Undo of the tab that deleted the match.
+task replace_lost_match {
+  run while @own_id.found is some(id) and id != @current.id
 
   // The notice stays, since the coach was in another tab when it came.
-  if @own_id.found is not none and not @is_unreadable {
+  if not @is_unreadable {
     toasts.show(
       "Another tab deleted your open match, so “{@current.name}” was opened.",
       duration: 0s,
