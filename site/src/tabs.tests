@@ -1,5 +1,5 @@
 // Each tab keeps its own match open, and shows what the others save.
-import test_tabs { BrowserTab, css, open_tab, role, wait }
+import test_tabs { BrowserTab, css, open_tab, wait }
 import ./helpers { delete_match, enter, open_with, start_match, switch_match, totals }
 
 with test_tabs
@@ -77,7 +77,7 @@ test "a new tab opens the match that was last opened or changed" {
 
 test "a tab whose match is deleted elsewhere opens the newest that's left, and says so" {
   set_time_limit(120s)
-  notice = "Another tab deleted your open match, so “United” was opened."
+  notice = "Your open match is gone, probably deleted in another tab, so “United” was opened."
   (tab, other) = (open_with("4 8 shot"), open_tab("/"))
   for name in ["City", "United"] { start_match(other, name) }
   switch_match(other, "Rovers")

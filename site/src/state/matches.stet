@@ -53,7 +53,7 @@ task replace_lost_match {
   // The notice stays, since the coach was in another tab when it came.
   if not @is_unreadable {
     toasts.show(
-      "Another tab deleted your open match, so “{@current.name}” was opened.",
+      "Your open match is gone, probably deleted in another tab, so “{@current.name}” was opened.",
       duration: 0s,
     )
   }

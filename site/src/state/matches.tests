@@ -102,8 +102,9 @@ test "a tab that hasn't heard of its match's deletion adds to no other, and says
   expect stored_season(tab).matches[..2] == newer.matches
   expect tab.is_visible(if step == "add" { "Match: My match" } else { "Match: United" })
   expect tab.is_visible("Started a new match, “My match”.") == (step == "add")
-  expect tab.is_visible("Another tab deleted your open match, so “United” was opened.")
-    == (step != "add")
+  expect tab.is_visible(
+    "Your open match is gone, probably deleted in another tab, so “United” was opened."
+  ) == (step != "add")
 }
 
 test "catching up keeps what a full browser couldn't save" {
