@@ -87,6 +87,15 @@ test "nothing that's done in a tab that's behind harms what it hasn't seen" {
   expect now.matches[0].possessions.has(notation.parse("5 6 loss"))
 }
 
+test "a run of arrow keys doesn't let Undo reach back past a save that the tab hadn't heard" {
+  tab = open_with("4 8 shot")
+  tab.press_in("Player 4", "left")
+  newer = save_unheard(tab)
+  tab.press("left")
+  tab.click("Undo")
+  expect stored_season(tab).matches == newer.matches and tab.is_disabled("Undo")
+}
+
 test "a tab that hasn't heard of its match's deletion adds to no other, and says what it did" {
   tab = open_with("4 8 shot")
   text = `{"matches":[{"id":8,"name":"City"},{"id":9,"name":"United"}],"open":0,"next_id":10}`
