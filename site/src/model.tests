@@ -84,14 +84,30 @@ fn expect_web(tab: BrowserTab, lines: [Line]) {
     == links.map(link => "{spell(link[0].shirts, " ")} {link.size}").join(" ")
 }
 
-fn expect_signature(tab: BrowserTab, rows: [List<Run>]) {
+fn peers_of(row: [Run], lines: [Line]) -> List<Run> {
+  runs_in(lines, [row[0].shirts.size]).filter(run => run.pattern() != row[0].pattern())
+}
+
+// In billionths, so that a tie is still one after floating point has rounded it.
+fn extra_shots(row: [Run], lines: [Line]) -> Int {
+  peers = peers_of(row, lines)
+  usual_rate = if peers.is_empty() { 0.0 } else { F64(shots(peers)) / F64(peers.size) }
+  (1e9 * (F64(shots(row)) - F64(row.size) * usual_rate)).round().to_int() else panic("too many")
+}
+
+// The rows are in the order that they were first played, which the sort keeps for a full tie.
+fn expect_signature(tab: BrowserTab, rows: [List<Run>], lines: [Line]) {
   best = rows
-    .filter(row => row[0].comes_back() and shots(row) > 0)
-    .sorted_by(row => (-shots(row), row.size))
+    .filter(row => row[0].comes_back() and extra_shots(row, lines) > 0)
+    .sorted_by(row => (-extra_shots(row, lines), -shots(row), row[0].shirts.size))
     .first_items(1)
     .list()
   expect tab.texts(css(".signature h2")) == best.map(row => "Signature move {name(row)}")
   expect tab.texts(css(".signature b")) == best.map(row => "{shots(row)} of {row.size}")
+  expect tab.is_visible("No shape stands out yet") == best.is_empty()
+
+  compared = best.flat_map(row => [copy row, peers_of(row, lines)].filter(runs => runs.size > 0))
+  expect tab.texts(css(".signature strong")) == compared.map(runs => "{percent(runs)}%")
 }
 
 fn expect_rows(tab: BrowserTab, rows: [List<Run>]) {
@@ -104,7 +120,7 @@ fn expect_rows(tab: BrowserTab, rows: [List<Run>]) {
 
 fn expect_report(tab: BrowserTab, row: [Run], lines: [Line]) {
   touches = row[0].shirts.size
-  peers = runs_in(lines, [touches]).filter(run => run.pattern() != row[0].pattern())
+  peers = peers_of(row, lines)
   var bars: List<Text> = ["This shape {percent(row)}%"]
   if not peers.is_empty() {
     bars.push("Other {touches - 1}-pass shapes {percent(peers)}%")
@@ -144,7 +160,7 @@ fn expect_page_to_agree(lines: [Line]) {
   rows =
     runs_in(lines, [3, 4, 5]).group_by(run => run.pattern()).values().filter(row => row.size > 1)
   expect_web(tab, lines)
-  expect_signature(tab, rows)
+  expect_signature(tab, rows, lines)
 
   tab.click("Sort into shapes")
   expect_rows(tab, rows.sorted_by(row => (-row.size, -shots(row))))
@@ -158,7 +174,7 @@ fn expect_page_to_agree(lines: [Line]) {
 
   // The order that was chosen for the rows mustn't change the signature.
   tab.click("Weave back into the web")
-  expect_signature(tab, rows)
+  expect_signature(tab, rows, lines)
 }
 
 // Each match takes seconds in Chromium, and a test with parameters would try 200 of them.

@@ -79,7 +79,7 @@ pub fn Row.rate(self) -> Rate {
   rate_of(@instances)
 }
 
-spec fn is_peer(found: Combination, shape: Shape) -> Bool {
+pub spec fn is_peer(found: Combination, shape: Shape) -> Bool {
   found.shirts.size - 1 == shape.pass_count() and shape_of(found.shirts) != shape
 }
 
@@ -183,26 +183,3 @@ pub fn ranked(rows: [Row], order: Order) -> List<Row> {
 }
 
 fn Row.is_chain(self) -> Bool { not @shape.comes_back() }
-
-spec fn could_be_signature(row: Row) -> Bool {
-  row.shape.comes_back() and any found in row.instances { found.ending != :loss }
-}
-
-spec fn outshoots(a: Rate, b: Rate) -> Bool {
-  a.shots > b.shots or (a.shots == b.shots and a.shots * b.played > b.shots * a.played)
-}
-
-// Of the shapes in which the ball comes back, the one that a shot followed the most times.
-pub fn signature(rows: [Row]) -> Row? {
-  claim (result is none) == every row in rows { not could_be_signature(row) }
-  claim if result is some(best) { rows.has(best) and could_be_signature(best) }
-  claim if result is some(best) {
-    every row in rows {
-      not (row.shape.comes_back() and outshoots(row.rate(), best.rate()))
-    }
-  }
-
-  rows
-    .filter(row => row.shape.comes_back() and row.rate().shots > 0)
-    .max_by(row => (row.rate().shots, -row.rate().played))
-}

@@ -20,9 +20,6 @@ test "rows are ranked by repeats or by shot rate, with the plain chains last" {
   given = if each(true, false) { rows.reversed() } else { rows }
   expect summary(ranked(given, :repeats)) == ["ABA 1/3", "ABCA 1/2", "ABC 6/8", "ABCD 2/2"]
   expect summary(ranked(given, :shots)) == ["ABCA 1/2", "ABA 1/3", "ABCD 2/2", "ABC 6/8"]
-
-  // Both returning shapes led to one shot, so the better rate decides.
-  expect signature(given)?.shape.letters() == "ABCA"
 }
 
 test "a row knows who played it, where, and what came next" {
@@ -38,9 +35,3 @@ expect Rate { shots: 1, played: 3 }.percent() == 33
 expect rate_of([]).percent() == 0
 expect Rate { shots: 1, played: 8 }.percent() == 13
 expect Rate { shots: 199, played: 200 }.percent() == 99
-
-test "a tie for the signature goes to the better rate, though both round to 7%" {
-  notes = "4 8 4 s\n" + "4 8 4 x\n".repeat(14) + "1 2 3 1 s\n" + "1 2 3 1 x\n".repeat(13)
-  rows = ranked(recurring(find_all(parse_lines(notes))), each(Order.repeats, Order.shots))
-  expect signature(rows)?.rate() == Rate { shots: 1, played: 14 }
-}

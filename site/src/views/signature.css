@@ -28,6 +28,20 @@ p {
   margin-block: 0.125rem 0.625rem;
 }
 
+strong {
+  color: var(--foreground);
+}
+
 b {
   color: var(--shot);
+}
+
+.no-signature {
+  margin-inline: -1rem;
+  padding: 0 1rem 0.375rem;
+  border-bottom: 1px solid var(--edge);
+}
+
+.no-signature h2 {
+  font-size: 1rem;
 }

@@ -1,25 +1,74 @@
 // The one finding that's offered before the web is sorted.
 import icons { Icon }
-import ../rules/row
 import ../rules/shape_names { name_of }
+import ../rules/signature { Edge, Fraction, Verdict, signature }
 import ../state/sorting
 import ./figures { Diagram }
 import ./shape_report { open_report }
 
 pub view Signature() {
-  best = row.signature(sorting.rows) else return
+  if signature(sorting.rows, sorting.combinations) is some(verdict) {
+    <Card verdict={verdict}/>
+  } else {
+    <article class="no-signature">
+      <h2>"No shape stands out yet"</h2>
+      <p class="hint">
+        "A signature move recurs, brings the ball back, and leads to a shot more often than other shapes with as many passes."
+      </p>
+    </article>
+  }
+}
+
+view Card(verdict: Verdict) {
+  (row, peers) = (verdict.winner.row, verdict.winner.peers)
+  (rate, passes) = (row.rate(), row.shape.pass_count())
+  extra = spell_extra_shots(verdict.winner.extra_shots())
 
   <article class="signature">
-    <Diagram class="emblem" shape={best.shape}/>
+    <Diagram class="emblem" shape={row.shape}/>
     <div>
-      <h2><small>"Signature move "</small>{name_of(best.shape)}</h2>
+      <h2><small>"Signature move "</small>{name_of(row.shape)}</h2>
       <p class="hint">
-        "A shot followed " <b>"{best.rate().shots} of {best.rate().played}"</b>
-        " times, the highest count of any shape that brings the ball back."
+        "A shot followed " <b>"{rate.shots} of {rate.played}"</b> " times, or "
+        <strong>"{rate.percent()}%"</strong>
+        if peers.played > 0 {
+          ", against " <strong>"{peers.percent()}%"</strong>
+          " for other {passes}-pass shapes. That’s {extra}, beyond what their rate would give."
+        } else {
+          ". No other {passes}-pass shape was played, so that’s {extra}."
+        }
+        " {why_it_won(verdict)}"
       </p>
-      <button class="small" on.click={open_report(best.shape)}>
+      <button class="small" on.click={open_report(row.shape)}>
         <Icon name={icons.play}/>"Watch it"
       </button>
     </div>
   </article>
+}
+
+fn spell_extra_shots(extra: Fraction) -> Text {
+  if extra.over % extra.under == 0 {
+    return (extra.over / extra.under).with_noun("extra shot", "extra shots")
+  }
+
+  if 10 * extra.over < extra.under { return "less than 0.1 extra shots" }
+  tenths = (20 * extra.over + extra.under) / (2 * extra.under)
+  "{tenths / 10}.{tenths % 10} extra shots"
+}
+
+fn why_it_won(verdict: Verdict) -> Text {
+  if verdict.runner_up is some(rival)
+      and verdict.winner.edge_over(rival) is some(edge)
+      and tie_break(edge) is some(reason) {
+    return "{name_of(rival.row.shape)} has as many extra shots, but this one {reason}."
+  }
+
+  "No other recurring shape that brings the ball back has as many extra shots."
+}
+
+table tie_break(edge: Edge) -> Text? {
+  :more_extra_shots => none
+  :more_shots       => "led to more shots"
+  :fewer_passes     => "takes fewer passes"
+  :played_first     => "was played first"
 }
