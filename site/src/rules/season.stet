@@ -17,6 +17,8 @@ pub data Match {
   // The coach has changed their own match back into a copy of the sample. It's optional so that
   // every other match is saved just as earlier versions saved it.
   is_lookalike: Bool? = none,
+  // The coach has left it out of the season. It's optional for the same reason.
+  is_unticked: Bool? = none,
 }
 
 pub type Season { pub readonly matches: List<Match>, open: Int, next_id: Int }
@@ -43,6 +45,29 @@ pub fn Match.is_sample(self) -> Bool {
     and @name == sample.name
     and @possessions == sample.possessions
     and @is_lookalike != true
+}
+
+pub fn Match.is_ticked(self) -> Bool { @is_unticked != true }
+
+pub fn Match.is_same_but_for_tick(self, other: Match) -> Bool {
+  Match { ..self, is_unticked: other.is_unticked } == other
+}
+
+// The matches that the season lists, oldest first.
+pub fn Season.own_matches(self) -> List<Match> {
+  claim result == @matches.filter(listed => not listed.is_sample())
+
+  @matches.filter(listed => not listed.is_sample())
+}
+
+// The matches that the season counts, oldest first.
+pub fn Season.ticked_matches(self) -> List<Match> {
+  claim result == @matches.filter(listed => listed.is_unticked != true and not listed.is_sample())
+
+  // No match is counted twice.
+  claim result.all_distinct(listed => listed.id)
+
+  @matches.filter(listed => listed.is_ticked() and not listed.is_sample())
 }
 
 pub fn Season.open_match(self) -> Match {
@@ -75,12 +100,13 @@ pub type Change =
   | start(Text)
   | delete
 
-// The match at `index` is open, and it's the only one that may differ. It keeps its id.
+// The match at `index` is open, and it's the only one that may differ. It keeps its id and tick.
 spec fn changes_only(index: Int, was: Season, now: Season) -> Bool {
   now.open == index
     and now.next_id == was.next_id
     and now.matches.size == was.matches.size
     and now.matches[index].id == was.matches[index].id
+    and now.matches[index].is_unticked == was.matches[index].is_unticked
     and every i in 0..was.matches.size { i == index or now.matches[i] == was.matches[i] }
 }
 
@@ -97,6 +123,7 @@ spec fn adds_match(name: Str, possessions: [Possession], was: Season, now: Seaso
   added = now.matches[now.open]
   now.open == was.matches.size
     and now.matches == was.matches + [added]
+    and added.is_ticked()
     and added.name == name
     and added.possessions == possessions
     and added.placements == was.matches[was.open].placements
@@ -111,6 +138,7 @@ spec fn deletes_match(index: Int, was: Season, now: Season) -> Bool {
     return now.matches.size == 1
       and now.matches[0].id != was.matches[0].id
       and now.matches[0].possessions.is_empty()
+      and now.matches[0].is_ticked()
   }
 
   now.matches == was.matches.without(index)
@@ -219,7 +247,8 @@ fn Season.still_has(self, index: Int, seen: Possession) -> Bool {
 
 // It's usually the same team, so the players start where the coach last had them.
 fn Season.start(edit self, name: Str) {
-  @matches.push(Match { id: @next_id, name, placements: @matches[@open].placements })
+  placements = copy @matches[@open].placements
+  @matches.push(Match { id: @next_id, name, placements, is_unticked: none })
   @next_id += 1
   @open = @matches.size - 1
 }
@@ -247,6 +276,39 @@ pub fn Season.switch_to(edit self, id: Int) {
   @open = @matches.find_where(listed => listed.id == id) else @open
 }
 
+// Unlike a change, this doesn't open its match.
+pub fn Season.tick(edit self, id: Int, is_ticked: Bool) {
+  claim @open == old @open and @next_id == old @next_id and @matches.size == old @matches.size
+  claim every i, was in old @matches {
+    if was.id == id { @matches[i].is_ticked() == is_ticked } else { @matches[i] == was }
+  }
+
+  // A tick never alters a possession, or anything else in a match.
+  claim every i, was in old @matches {
+    @matches[i] == Match { ..was, is_unticked: @matches[i].is_unticked }
+  }
+
+  index = @matches.find_where(listed => listed.id == id) else return
+  @matches[index].is_unticked = if is_ticked { none } else { true }
+}
+
+// Whether the step between this and another version was a tick or an untick.
+pub fn Season.is_a_tick_away(self, version: Season) -> Bool {
+  claim result
+    == (@matches != version.matches
+      and @matches.size == version.matches.size
+      and every i, listed in @matches {
+        version.matches[i] == Match { ..listed, is_unticked: version.matches[i].is_unticked }
+      })
+
+  if @matches.size != version.matches.size { return false }
+  for i, listed in @matches {
+    if not listed.is_same_but_for_tick(version.matches[i]) { return false }
+  }
+
+  @matches != version.matches
+}
+
 // Goes to another version of the season, for Undo or Redo.
 pub fn Season.restore(edit self, version: Season) {
   claim @matches == version.matches
@@ -254,14 +316,18 @@ pub fn Season.restore(edit self, version: Season) {
   // No id is given out again, since another tab may still know a match by it.
   claim @next_id >= old @next_id
 
-  // If that alters a match or brings one back, the coach is shown it.
-  claim (every listed in @matches { (old @matches).has(listed) })
-    or not (old @matches).has(@matches[@open])
+  // If that alters a match or brings one back, the coach is shown it. But a tick opens nothing.
+  claim if (old self).is_a_tick_away(version) {
+    @open == old @open
+  } else {
+    (every listed in @matches { (old @matches).has(listed) })
+      or not (old @matches).has(@matches[@open])
+  }
 
   altered = version.matches.find_where(listed => not @matches.has(listed))
   self = Season {
     ..version,
-    open: altered else version.open,
+    open: if @is_a_tick_away(version) { @open } else { altered else version.open },
     next_id: max(@next_id, version.next_id),
   }
 }
@@ -295,12 +361,33 @@ test "what's aimed at a match that Undo took back doesn't land in the next one" 
   expect season.open_match().name == "My match"
 }
 
+test "a match is counted until it's unticked, and the sample never is" {
+  var season = Season.with_sample()
+  for name in ["Rovers", "City", "United"] { season.apply(sample.id, :start(name)) }
+  season.tick(season.matches[2].id, false)
+  season.tick(sample.id, true)
+  expect season.own_matches().map(listed => listed.name) == ["Rovers", "City", "United"]
+  expect season.ticked_matches().map(listed => listed.name) == ["Rovers", "United"]
+}
+
+test "neither a tick nor undoing one changes which match is open" {
+  var season = Season.with_sample()
+  for name in ["Rovers", "City"] { season.apply(sample.id, :start(name)) }
+  before = copy season
+  season.tick(season.matches[1].id, false)
+  expect season.open_match().name == "City"
+  season.switch_to(sample.id)
+  season.restore(before)
+  expect season.open_match().is_sample() and season.matches == before.matches
+}
+
 test "what an earlier version of the page saved is still read, and written the same way" {
   saved = `{"matches":[{"id":2,"name":"Rovers","possessions":[{"shirts":[4,8],"ending":"goal"}],`
     + `"placements":[{"shirt":4,"x":50,"y":60}]},`
     + `{"id":5,"name":"City","possessions":[],"placements":[]}],"open":1,"next_id":7}`
   season = json.decode<Season>(saved)
   expect season.open_match().name == "City" and json.encode(season) == saved
+  expect season.ticked_matches() == season.matches
 
   // The proofs rest on these rules, so text that breaks one mustn't get in.
   (good, bad) = each(
