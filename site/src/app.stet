@@ -37,7 +37,7 @@ view Page() {
         <LinkTable/>
       }
     </section>
-    <PossessionLog/>
+    if not matches.shows_season { <PossessionLog/> }
     <Sky/>
     if matches.has_failed_to_save { <Unsaved/> }
     <dialog.ConfirmDialog/>

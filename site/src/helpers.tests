@@ -2,7 +2,7 @@
 import json
 import test_tabs { BrowserTab, css, open_blank_tab, role }
 import ./rules/notation
-import ./rules/season { Match }
+import ./rules/season { Match, Season }
 
 // Opens the page with one saved match, which has these lines.
 pub fn open_with(lines: Str, on_phone: Bool = false) -> BrowserTab {
@@ -13,15 +13,40 @@ pub fn open_with(lines: Str, on_phone: Bool = false) -> BrowserTab {
 }
 
 // It goes where earlier versions saved, since a test can't write to :unsent before the page opens.
-pub fn open_saved(only: Match, on_phone: Bool = false) -> BrowserTab {
+fn open_stored(season: Str, on_phone: Bool) -> BrowserTab {
   tab = open_blank_tab()
   if on_phone {
     tab.resize(390, 800)
     tab.add_touch_screen()
   }
 
-  tab.store(:local, "season", `{"matches":[` + json.encode(only) + `],"open":0,"next_id":8}`)
+  tab.store(:local, "season", season)
   tab.visit("/")
+  tab
+}
+
+pub fn open_saved(only: Match, on_phone: Bool = false) -> BrowserTab {
+  open_stored(`{"matches":[` + json.encode(only) + `],"open":0,"next_id":8}`, on_phone)
+}
+
+// Each match's name and lines.
+pub const four_matches: List<(Text, Text)> = [
+  ("Rovers", "4 8 4 shot\n6 8 10 6 goal\n7 9 loss"),
+  ("City", "7 9 7 loss\n4 8 4 shot\n2 3 5 loss\n5 3 2 loss"),
+  ("United", "2 3 5 2 shot\n4 5 6 7 loss"),
+  ("Friendly", ""),
+]
+
+// Saves the sample and then these matches, and goes to the season from the newest.
+pub fn open_season(played: [(Text, Text)] = four_matches, on_phone: Bool = false) -> BrowserTab {
+  var saved = Season.with_sample()
+  for (name, lines) in played {
+    saved.apply(saved.open_match().id, :start(name))
+    saved.apply(saved.open_match().id, :rewrite(notation.parse_lines(lines)))
+  }
+
+  tab = open_stored(json.encode(saved), on_phone)
+  switch_match(tab, "Season")
   tab
 }
 
@@ -66,6 +91,9 @@ pub fn delete_match(tab: BrowserTab) {
 
 // Possessions, passes, shots and goals.
 pub fn totals(tab: BrowserTab) -> Text { tab.texts(css(".total dd")).join(" ") }
+
+// The name on the match menu, and the totals.
+pub fn shown(tab: BrowserTab) -> Text { "{tab.texts(css("header .name")).join("")}: {totals(tab)}" }
 
 // How many sparks the web draws on a link such as "4>8".
 pub fn sparks(tab: BrowserTab, link: Str) -> Text? {

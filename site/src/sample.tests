@@ -10,7 +10,7 @@ with test_tabs
 fn expect_only_the_sample(tab: BrowserTab) {
   expect totals(tab) == "32 116 13 3"
   tab.click("Match: Sample match")
-  expect tab.texts(role(:menuitemradio)) == ["Sample match"]
+  expect tab.texts(role(:menuitemradio)) == ["Season", "Sample match"]
   tab.press("escape")
 }
 

@@ -1,10 +1,8 @@
 // Each tab keeps its own match open, and shows what the others save.
-import test_tabs { BrowserTab, css, open_tab, wait }
-import ./helpers { delete_match, enter, open_with, start_match, switch_match, totals }
+import test_tabs { open_tab, wait }
+import ./helpers { delete_match, enter, open_with, shown, start_match, switch_match }
 
 with test_tabs
-
-fn shown(tab: BrowserTab) -> Text { "{tab.texts(css("header .name")).join("")}: {totals(tab)}" }
 
 test "a half-typed possession stays in its match when another tab opens a different one" {
   first = open_with("4 8 shot")

@@ -1,7 +1,8 @@
-// The saved matches, and what's worked out from the one that's open.
+// The saved matches, and what's worked out from the one that's open, or from the season.
 import storage
 import extra/undo
 import widgets/toasts
+import ../rules/pool { possessions_in }
 import ../rules/possession { Shirt }
 import ../rules/season { Change, Placement, Season }
 import ../rules/web { weave }
@@ -24,10 +25,18 @@ live saved =
 // The id of this tab's own match. It's only read through `found`, which is none in a new tab.
 live own_id = storage.slot("open_match", 0, area: :session, shows_notice: false)
 
+// Like its match, this is the tab's own.
+live is_in_season = storage.slot("shows_season", false, area: :session, shows_notice: false)
+
 pub live all = @saved.value.matches
+pub live shows_season = @is_in_season.value
+
+// In the season, this is the match that the tab last had open.
 pub live current = @saved.value.match_to_show(@own_id.found)
 pub live is_sample = @current.is_sample()
-pub live possessions = @current.possessions
+
+pub live counted = if @shows_season { @saved.value.ticked_matches() } else { [@current].list() }
+pub live possessions = possessions_in(@counted)
 pub live links = weave(@possessions)
 
 pub live is_unreadable = @saved.is_unreadable or (@saved.found is none and @inherited.is_unreadable)
@@ -51,7 +60,7 @@ task replace_lost_match {
   run while @own_id.found is some(id) and id != @current.id
 
   // The notice stays, since the coach was in another tab when it came.
-  if not @is_unreadable {
+  if not (@is_unreadable or @shows_season) {
     toasts.show(
       "Your open match is gone, probably deleted in another tab, so “{@current.name}” was opened.",
       duration: 0s,
@@ -66,7 +75,10 @@ fn show_open_match() { @own_id.set(@saved.value.open_match().id) }
 pub fn open(id: Int) {
   @saved.change(latest => latest.switch_to(id))
   @own_id.set(id)
+  @is_in_season.set(false)
 }
+
+pub fn open_season() { @is_in_season.set(true) }
 
 // Changes the match that this tab shows.
 pub fn apply(change: Change) { apply_to(@current.id, change) }
@@ -79,6 +91,9 @@ pub fn nudge(placement: Placement) {
 }
 
 pub fn apply_to(id: Int, change: Change, run: Run? = none) {
+  // The season is only for looking. Arrow keys on a player are all that gets this far.
+  if @shows_season and change is not :start(_) { return }
+
   shown = @current.id
   before = @saved.change(latest => {
     last_opened = latest.open_match().id
@@ -95,6 +110,7 @@ pub fn apply_to(id: Int, change: Change, run: Run? = none) {
   if run is none or run != @open_run { @history.record(before) }
   @open_run = run
   show_open_match()
+  @is_in_season.set(false)
   if @all.size > before.matches.size and change is not :start(_) {
     toasts.show("Started a new match, “{@current.name}”.")
   }
@@ -119,6 +135,7 @@ fn restore(version: Season) {
   @saved.change(latest => latest.restore(version))
   @open_run = none
   show_open_match()
+  @is_in_season.set(false)
 }
 
 fn forget_history() {

@@ -18,8 +18,10 @@ task forget_lost_player {
   clear()
 }
 
+live shown_match = if matches.shows_season { none } else { some(matches.current.id) }
+
 task clear_between_matches {
-  restart on matches.current.id
+  restart on @shown_match
 
   clear()
 }

@@ -1,6 +1,7 @@
 // Where the players stand, and the one that's being dragged somewhere else.
 import ../drawing/formation { Formation, placement_at }
 import ../drawing/geometry { Point }
+import ../rules/pool { placements_in }
 import ../rules/possession { Shirt }
 import ./matches
 
@@ -17,7 +18,7 @@ pub var has_dragged = false
 // The shirts of the possession that's being typed, who take the field at once.
 pub var draft: List<Shirt> = []
 
-live carried = if @grip is some(held) and @has_dragged {
+live carried = if @grip is some(held) and @has_dragged and not matches.shows_season {
   [placement_at(held.shirt, held.now)].list()
 } else {
   []
@@ -25,7 +26,7 @@ live carried = if @grip is some(held) and @has_dragged {
 
 live shirts = Set.of(matches.possessions.flat_map(play => play.shirts)).keys()
 
-pub live lineup = Formation(@shirts + @draft, placements: matches.current.placements + @carried)
+pub live lineup = Formation(@shirts + @draft, placements: placements_in(matches.counted) + @carried)
 
 pub fn sketch(take typed: List<Shirt>) { @draft = typed }
 

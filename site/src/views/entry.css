@@ -1,4 +1,4 @@
-form {
+form, .waiting {
   grid-area: entry;
   align-self: start;
   gap: 0.625rem;
@@ -28,4 +28,8 @@ input {
 
 .hint {
   min-height: 2lh;
+}
+
+.waiting {
+  overflow-wrap: anywhere;
 }

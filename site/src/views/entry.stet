@@ -10,9 +10,9 @@ pub view Entry() {
   var mistake: Mistake? = none
 
   task sketch {
-    restart on @line
+    restart on @line, matches.shows_season
 
-    team.sketch(notation.shirts_so_far(@line))
+    team.sketch(if matches.shows_season { [] } else { notation.shirts_so_far(@line) })
   }
 
   fn add(ending: Ending?) {
@@ -39,6 +39,12 @@ pub view Entry() {
   }
 
   if not @line.is_blank() { <Unsaved/> }
+  if matches.shows_season {
+    if not @line.is_blank() {
+      <p class="panel hint waiting">"“{@line.trim()}” will wait until you open a match."</p>
+    }
+    return
+  }
   <form class="panel" on.submit={add(none)}>
     <h2><label for="entry">"Add a possession"</label></h2>
     <input

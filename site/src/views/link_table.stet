@@ -39,7 +39,8 @@ pub view LinkTable() {
     }
   </header>
   <p class="hint">
-    "Each spark in the web is one pass. Choose a player to see just theirs, or drag them to where they really play."
+    "Each spark in the web is one pass. Choose a player to see just theirs"
+    if matches.shows_season { "." } else { ", or drag them to where they really play." }
   </p>
   <data_table.Table class="links" table={@table} label="Links" empty="No passes yet." cards={false}>
     view cell(line, field) {

@@ -1,4 +1,4 @@
-// Opens, starts, renames and deletes matches.
+// Opens the season, and opens, starts, renames and deletes matches.
 import icons { Icon }
 import widgets/dialog
 import widgets/menus
@@ -10,6 +10,7 @@ type Naming = new_match | this_match
 
 pub view MatchMenu() {
   var naming: Naming? = none
+  live title = if matches.shows_season { "Season" } else { matches.current.name }
 
   // The sample can open behind the dialog, if another tab deletes the match that's being renamed.
   task stop_renaming {
@@ -31,20 +32,33 @@ pub view MatchMenu() {
     if await confirm_deletion(doomed) { matches.apply_to(doomed.id, :delete) }
   }
 
-  <menus.Menu aria-label="Match: {matches.current.name}">
+  <menus.Menu aria-label="Match: {@title}">
     view label() {
-      <span class="name">{matches.current.name}</span><Icon name={icons.chevron_down}/>
+      if matches.shows_season { <Icon name={icons.layers}/> }
+      <span class="name">{@title}</span><Icon name={icons.chevron_down}/>
     }
+    <menus.RadioItem checked={matches.shows_season} on.click={matches.open_season()}>
+      "Season"
+    </menus.RadioItem>
+    <hr/>
     for listed in matches.all {
-      <menus.RadioItem checked={listed.id == matches.current.id} on.click={matches.open(listed.id)}>
+      <menus.RadioItem
+        checked={not matches.shows_season and listed.id == matches.current.id}
+        on.click={matches.open(listed.id)}
+      >
         {listed.name}
       </menus.RadioItem>
     }
     <hr/>
-    <menus.MenuItem disabled={matches.is_sample} on.click={@naming = :this_match}>
+    <menus.MenuItem
+      disabled={matches.shows_season or matches.is_sample}
+      on.click={@naming = :this_match}
+    >
       "Rename this match"
     </menus.MenuItem>
-    <menus.MenuItem on.click={delete()}>"Delete this match"</menus.MenuItem>
+    <menus.MenuItem disabled={matches.shows_season} on.click={delete()}>
+      "Delete this match"
+    </menus.MenuItem>
   </menus.Menu>
   <button on.click={@naming = :new_match}><Icon name={icons.plus}/>"New match"</button>
   match @naming {

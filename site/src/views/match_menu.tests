@@ -75,5 +75,5 @@ test "the question before a deletion names the match that goes" {
   expect tab.is_visible("Delete “{doomed}”?")
   tab.click("Delete")
   tab.click("Match: {spared}")
-  expect tab.texts(role(:menuitemradio)) == [spared]
+  expect tab.texts(role(:menuitemradio)) == ["Season", spared]
 }
