@@ -7,7 +7,7 @@ import ./state/sorting
 import ./views/controls { Controls }
 import ./views/entry { Entry }
 import ./views/link_table { LinkTable }
-import ./views/log { PossessionLog }
+import ./views/log { LogPanel }
 import ./views/masthead { Masthead }
 import ./views/match_menu
 import ./views/pitch { Pitch }
@@ -37,7 +37,7 @@ view Page() {
         <LinkTable/>
       }
     </section>
-    if not matches.shows_season { <PossessionLog/> }
+    <LogPanel/>
     <Sky/>
     if matches.has_failed_to_save { <Unsaved/> }
     <dialog.ConfirmDialog/>

@@ -89,6 +89,8 @@ pub fn delete_match(tab: BrowserTab) {
   tab.click("Delete")
 }
 
+pub fn toggle_tick(tab: BrowserTab, name: Str) { tab.click(role(:checkbox, name)) }
+
 // Possessions, passes, shots and goals.
 pub fn totals(tab: BrowserTab) -> Text { tab.texts(css(".total dd")).join(" ") }
 

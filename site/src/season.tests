@@ -2,6 +2,7 @@
 import test_tabs { BrowserTab, css, open_tab, role }
 import ./helpers {
   delete_match, enter, open_saved, open_season, shown, sparks, start_match, switch_match,
+  toggle_tick,
 }
 import ./rules/notation
 import ./rules/sample
@@ -111,4 +112,6 @@ test "a player stands at their newest place, and can be chosen but not moved" {
   expect spot_of_four(tab) == "translate(445.0 645.0)" and tab.stored(:unsent, "season") == saved
   expect tab.attribute("Player 4", "aria-pressed") == "true"
   expect tab.attribute("Player 6", "transform") == "translate(340.0 525.0)"
+  toggle_tick(tab, "United")
+  expect spot_of_four(tab) == "translate(425.0 665.0)"
 }

@@ -29,6 +29,7 @@ live own_id = storage.slot("open_match", 0, area: :session, shows_notice: false)
 live is_in_season = storage.slot("shows_season", false, area: :session, shows_notice: false)
 
 pub live all = @saved.value.matches
+pub live own = @saved.value.own_matches()
 pub live shows_season = @is_in_season.value
 
 // In the season, this is the match that the tab last had open.
@@ -116,6 +117,18 @@ pub fn apply_to(id: Int, change: Change, run: Run? = none) {
   }
 }
 
+pub fn tick(id: Int, is_ticked: Bool) {
+  before = @saved.change(latest => {
+    unchanged = copy latest
+    latest.tick(id, is_ticked)
+    unchanged
+  })
+
+  if @all == before.matches { return }
+  @history.record(before)
+  @open_run = none
+}
+
 // Takes in any save that this tab hasn't heard of. Call it before overwriting what's on show.
 pub fn catch_up() { @saved.read_again() }
 
@@ -132,10 +145,11 @@ pub fn redo_change() {
 }
 
 fn restore(version: Season) {
+  is_tick = @saved.value.is_a_tick_away(version)
   @saved.change(latest => latest.restore(version))
   @open_run = none
-  show_open_match()
-  @is_in_season.set(false)
+  if not is_tick { show_open_match() }
+  @is_in_season.set(is_tick)
 }
 
 fn forget_history() {

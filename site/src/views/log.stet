@@ -1,21 +1,26 @@
-// Lists the match's possessions, newest first, to be corrected or removed.
+// Lists the match's possessions, newest first, to be corrected or removed, or the season's matches.
 import icons
 import ../rules/notation { Mistake }
 import ../rules/possession { Possession }
 import ../state/matches
 import ./chain { Chain }
 import ./icon_button { IconButton }
+import ./match_list { MatchList }
 import ./text_editor { TextEditor }
 import ./unsaved { Unsaved }
 
-pub view PossessionLog() {
+// Undo can go from a match to the season and back, so both share its button, which keeps the focus.
+pub view LogPanel() {
   var is_editing = false
+  live title = if matches.shows_season { "Matches" } else { "Possessions" }
 
   if @is_editing { <TextEditor on.close={@is_editing = false}/> }
-  <section class="panel log" aria-label="Possessions">
+  <section class="panel log" aria-label={@title}>
     <header>
-      <h2>"Possessions"</h2>
-      <button class="ghost small" on.click={@is_editing = true}>"Edit as text"</button>
+      <h2>{@title}</h2>
+      if not matches.shows_season {
+        <button class="ghost small" on.click={@is_editing = true}>"Edit as text"</button>
+      }
       <IconButton
         label="Undo"
         icon={icons.undo_2}
@@ -29,19 +34,24 @@ pub view PossessionLog() {
         on.click={matches.redo_change()}
       />
     </header>
-    if matches.possessions.is_empty() {
-      <p class="hint">"Each one that you add is listed here."</p>
-    } else if matches.is_sample {
-      <p class="hint">"These are made up. Add one to start your own match."</p>
-    }
-    // The sample's lines have no buttons, so the keyboard needs the list itself to scroll by.
-    <ol tabindex={if matches.is_sample { 0 } else { -1 }} key={matches.current.id}>
-      // With the text in the key, a half-made correction can't pass to another possession.
-      for index, possession in reverse matches.possessions key (index, notation.write(possession)) {
-        <Line index={index} possession={possession}/>
-      }
-    </ol>
+    if matches.shows_season { <MatchList/> } else { <Possessions/> }
   </section>
+}
+
+view Possessions() {
+  if matches.possessions.is_empty() {
+    <p class="hint">"Each one that you add is listed here."</p>
+  } else if matches.is_sample {
+    <p class="hint">"These are made up. Add one to start your own match."</p>
+  }
+
+  // The sample's lines have no buttons, so the keyboard needs the list itself to scroll by.
+  <ol tabindex={if matches.is_sample { 0 } else { -1 }} key={matches.current.id}>
+    // With the text in the key, a half-made correction can't pass to another possession.
+    for index, possession in reverse matches.possessions key (index, notation.write(possession)) {
+      <Line index={index} possession={possession}/>
+    }
+  </ol>
 }
 
 view Line(index: Int, possession: Possession) {

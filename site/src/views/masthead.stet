@@ -1,16 +1,19 @@
+import ../rules/totals { totals_of }
 import ../state/matches
 import ./match_menu { MatchMenu }
 
 pub view Masthead() {
+  live totals = totals_of(matches.possessions)
+
   <header>
     <img src="/icon.svg" alt="" width="36" height="36"/>
     <h1>"The Team’s " <span>"Passing Signature"</span></h1>
     <MatchMenu/>
     <dl>
-      <Total label="Possessions" count={matches.possessions.size}/>
-      <Total label="Passes" count={matches.links.values().sum()}/>
-      <Total label="Shots" count={matches.possessions.count(play => play.ending.is_shot)}/>
-      <Total label="Goals" count={matches.possessions.count(play => play.ending == :goal)}/>
+      <Total label="Possessions" count={@totals.possessions}/>
+      <Total label="Passes" count={@totals.passes}/>
+      <Total label="Shots" count={@totals.shots}/>
+      <Total label="Goals" count={@totals.goals}/>
     </dl>
     if matches.is_unreadable {
       <p class="mistake" role="alert">

@@ -32,7 +32,7 @@ pub view MatchMenu() {
     if await confirm_deletion(doomed) { matches.apply_to(doomed.id, :delete) }
   }
 
-  <menus.Menu aria-label="Match: {@title}">
+  <menus.Menu id="match-menu" aria-label="Match: {@title}">
     view label() {
       if matches.shows_season { <Icon name={icons.layers}/> }
       <span class="name">{@title}</span><Icon name={icons.chevron_down}/>

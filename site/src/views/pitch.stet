@@ -1,5 +1,6 @@
 // The pitch is a stack of drawings, so that what moves never makes the browser blur the glow again.
 import ../drawing/formation { pitch_height, pitch_width }
+import ../state/matches
 import ../state/peel
 import ../state/replay
 import ../state/sorting
@@ -36,13 +37,26 @@ pub view Pitch() {
       <Players/>
       if replay.showing is some(clip) { <Captions clip={clip}/> }
     </Layer>
-    if team.lineup.spots.size == 0 {
-      <p class="invitation">
-        <strong>"The pitch is yours."</strong>
-        "Type a possession such as 4 8 10 8 9 shot, and its players will take the field."
-      </p>
-    }
+    if team.lineup.spots.size == 0 { <Invitation/> }
   </div>
+}
+
+view Invitation() {
+  <p class="invitation">
+    if matches.shows_season {
+      <strong>"Nothing to count yet."</strong>
+      if matches.own.is_empty() {
+        "Press New match to start your first one. The sample isn’t part of your season."
+      } else if matches.own.any(listed => not listed.possessions.is_empty()) {
+        "Tick a match that has some possessions."
+      } else {
+        "Open a match, and add its possessions."
+      }
+    } else {
+      <strong>"The pitch is yours."</strong>
+      "Type a possession such as 4 8 10 8 9 shot, and its players will take the field."
+    }
+  </p>
 }
 
 view Layer(children: view(), ...svg) {

@@ -1,5 +1,5 @@
 import test_tabs { BrowserTab, css, open_tab }
-import ../helpers { delete_match, enter, logged, open_with, start_match, switch_match }
+import ../helpers { delete_match, enter, logged, open_with, start_match, switch_match, toggle_tick }
 
 with test_tabs
 
@@ -78,6 +78,8 @@ test "a run of arrow keys is one step, which only a change, Undo or Redo ends" {
     ("a drag", true),
     ("a possession", true),
     ("another tab's possession", true),
+    ("a look at the season", false),
+    ("a tick", true),
     ("Undo", true),
     ("Redo", true),
   )
@@ -96,6 +98,11 @@ test "a run of arrow keys is one step, which only a change, Undo or Redo ends" {
     "a drag" => tab.drag("Player 6", css("#pitch"))
     "a possession" => enter(tab, "4 8 shot")
     "another tab's possession" => enter(open_tab("/"), "4 8 shot")
+    "a look at the season" | "a tick" => {
+      switch_match(tab, "Season")
+      if between == "a tick" { toggle_tick(tab, "Rovers") }
+      tab.click("Open City")
+    }
     "Undo" => tab.click("Undo")
     "Redo" => for button in ["Undo", "Redo"] { tab.click(button) }
     else => {}

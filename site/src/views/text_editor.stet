@@ -13,7 +13,8 @@ pub view TextEditor(on.close) {
   var marks: List<Mark> = []
 
   live is_edited = @text != @first_text
-  live is_outdated = not (@opened.is_sample() or matches.all.has(@opened))
+  live is_outdated =
+    not (@opened.is_sample() or matches.all.any(listed => listed.is_same_but_for_tick(@opened)))
 
   task forget_mistake {
     restart on @text
