@@ -2,7 +2,7 @@
 import storage
 import extra/undo
 import widgets/toasts
-import ../rules/pool { possessions_in }
+import ../rules/pool { possessions_in, source_of }
 import ../rules/possession { Shirt }
 import ../rules/season { Change, Placement, Season }
 import ../rules/web { weave }
@@ -69,6 +69,13 @@ task replace_lost_match {
   }
 
   @own_id.set(@current.id)
+}
+
+// What the coach calls one of `possessions`, such as "City, possession 2" in the season.
+pub fn name_possession(index: Int) -> Text {
+  source = source_of(index, @counted) else panic("this possession isn't on show")
+  number = "possession {source.possession_at + 1}"
+  if @shows_season { "{@counted[source.match_at].name}, {number}" } else { number }
 }
 
 fn show_open_match() { @own_id.set(@saved.value.open_match().id) }

@@ -29,4 +29,5 @@
   display: grid;
   gap: 0.125rem;
   margin-inline-start: 0.75rem;
+  overflow-wrap: anywhere;
 }

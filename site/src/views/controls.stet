@@ -1,6 +1,7 @@
 // The bar under the pitch.
 import icons { Icon }
 import ../drawing/clip { Clip }
+import ../state/matches
 import ../state/replay
 import ../state/sorting
 import ./chain { Chain }
@@ -42,7 +43,8 @@ view Transport(clip: Clip) {
   />
   <div class="caption">
     <p class="hint">
-      "{replay.position + 1} of {replay.instances.size} · possession {clip.instance.possession + 1}"
+      "{replay.position + 1} of {replay.instances.size} · "
+      {matches.name_possession(clip.instance.possession)}
     </p>
     <Chain possession={clip.whole} start={clip.instance.start} end={clip.instance.end()}/>
   </div>

@@ -27,5 +27,8 @@ ol {
 
 .hint {
   margin-inline-start: auto;
-  white-space: nowrap;
+  flex: none;
+  max-width: 45%;
+  text-align: end;
+  overflow-wrap: anywhere;
 }

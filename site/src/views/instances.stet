@@ -25,7 +25,7 @@ pub view Instances() {
             ending={instance.ending}
           />
           <Chain possession={whole} start={instance.start} end={instance.end()}/>
-          <span class="hint">" possession {instance.possession + 1}"</span>
+          <span class="hint">" {matches.name_possession(instance.possession)}"</span>
         </button>
       </li>
     }

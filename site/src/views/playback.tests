@@ -1,5 +1,5 @@
 import test_tabs { BrowserTab, css, wait }
-import ../helpers { arc_ends, open_sorted }
+import ../helpers { arc_ends, open_season, open_sorted, toggle_tick }
 
 with test_tabs
 
@@ -70,4 +70,25 @@ test "leaving and choosing the shape again starts from the first" {
   expect tab.count(css(".ball")) == 0
   tab.click("Replay Return pass")
   expect caption(tab) == "1 of 3 · possession 1"
+}
+
+test "in the season, each instance is named by its match and its number there, oldest first" {
+  tab = open_season()
+  tab.set_reduced_motion(true)
+  for button in ["Sort into shapes", "Replay Return pass", "Pause"] { tab.click(button) }
+  expect tab.texts(css(".instance")) == [
+    "4 8 4 shot Rovers, possession 1",
+    "7 9 7 loss City, possession 1",
+    "4 8 4 shot City, possession 2",
+  ]
+  expect caption(tab) == "1 of 3 · Rovers, possession 1"
+  tab.click("Next")
+  expect caption(tab) == "2 of 3 · City, possession 1" and outcome(tab) == "Loss"
+
+  toggle_tick(tab, "United")
+  toggle_tick(tab, "Friendly")
+  tab.click("Next")
+  expect caption(tab) == "3 of 3 · City, possession 2"
+  toggle_tick(tab, "Rovers")
+  expect caption(tab) == "1 of 2 · City, possession 1"
 }
