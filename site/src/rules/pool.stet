@@ -30,7 +30,8 @@ pub fn source_of(possession: Int, matches: [Match]) -> Source? {
 
 test "a possession is traced to its match, past any that are empty" {
   play = Possession { shirts: [4], ending: :loss }
-  matches = [0, 2, 0, 1].map(size => Match { id: 7, name: "", possessions: [play].repeat(size) })
+  matches =
+    [0, 2, 0, 1].map(size => Match { id: 7, name: "", possessions: [copy play].repeat(size) })
   expect [-1, 0, 1, 2, 3].map(
     at => source_of(at, matches).map(it => (it.match_at, it.possession_at))
   ) == [none, (1, 0), (1, 1), (3, 0), none]

@@ -4,9 +4,12 @@ import ../rules/notation { write_shirts }
 import ../rules/row { Rate, Row }
 import ../rules/shape { Shape }
 import ../rules/shape_names { name_of }
+import ../rules/trend { tallies_of }
+import ../state/matches
 import ../state/sorting
 import ./figures { Diagram }
 import ./instances { Instances }
+import ./match_by_match { MatchByMatch }
 
 // Overlapping instances share one ending, so it's the possessions that make a sample large.
 const enough_possessions = 5
@@ -20,6 +23,7 @@ pub fn open_report(wanted: Shape) {
 pub view ShapeReport(row: Row) {
   live rate = row.rate()
   live peers = row.rate_of_peers(sorting.combinations)
+  live tallies = if matches.shows_season { tallies_of(row.shape, matches.counted) } else { [] }
 
   fn go_back() {
     position = sorting.rows.find(row)
@@ -42,7 +46,11 @@ pub view ShapeReport(row: Row) {
     <Bar label="Other {row.shape.pass_count()}-pass shapes" rate={@peers}/>
   }
   <p class="hint context">
-    "Played in {row.possession_count().with_noun("possession", "possessions")}."
+    "Played in {row.possession_count().with_noun("possession", "possessions")}"
+    if matches.shows_season {
+      " in {@tallies.count(tally => tally.rate.played > 0).with_noun("match", "matches")}"
+    }
+    "."
     if @rate.shots > 0 {
       " The very next kick was the shot {row.immediate_shots().with_noun("time", "times")}."
     }
@@ -51,6 +59,7 @@ pub view ShapeReport(row: Row) {
     }
   </p>
   <Habits row={row}/>
+  if matches.shows_season { <MatchByMatch tallies={@tallies}/> }
   <Instances/>
 }
 
