@@ -6,6 +6,7 @@ import ../drawing/formation { pitch_width }
 import ../drawing/geometry { Point }
 import ./motion
 import ./sorting
+import ./spotlight
 import ./team
 
 const seconds_to_peel = 4.2
@@ -18,9 +19,10 @@ live destination = if sorting.is_sorted { 1.0 } else { 0.0 }
 
 pub live shows_rows = sorting.is_sorted or @progress > 0.0
 
-// A change of mind halfway turns the pieces around where they are.
+// A change of mind halfway turns the pieces around where they are. Choosing a player puts a note
+// above the rows, which moves them.
 task fly {
-  restart on @destination, sorting.rows
+  restart on @destination, sorting.rows, spotlight.player
 
   if @progress != @destination and motion.is_welcome() {
     await next_draw()

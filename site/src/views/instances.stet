@@ -4,9 +4,11 @@ import ../state/replay
 import ../state/spotlight
 import ./chain { Chain }
 import ./figures { Figure }
+import ./spotlight_note { SpotlightNote }
 
 pub view Instances() {
   <h3>"Every time it was played"</h3>
+  <SpotlightNote/>
   <ol>
     for position, instance in replay.instances key position {
       whole = matches.possessions.get(instance.possession) else continue

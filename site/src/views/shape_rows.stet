@@ -9,6 +9,7 @@ import ../state/sorting
 import ../state/spotlight
 import ./figures { Diagram, Figure }
 import ./shape_report { open_report }
+import ./spotlight_note { SpotlightNote }
 
 pub view ShapeRows() {
   <header>
@@ -34,6 +35,7 @@ pub view ShapeRows() {
       "One figure for each time it was played, by anyone. " <b>"Gold"</b>
       " means that the possession went on to a shot. Choose a row to replay it."
     </p>
+    <SpotlightNote/>
     <Group title="The ball comes back" comes_back={true}/>
     <Group title="The ball moves on" comes_back={false}/>
   }

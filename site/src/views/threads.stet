@@ -2,6 +2,7 @@
 import ../drawing/formation { player_radius }
 import ../rules/web { Link }
 import ../state/matches
+import ../state/replay
 import ../state/spotlight
 import ../state/team
 import ./figures { Arrowhead }
@@ -32,7 +33,7 @@ pub view Threads() {
   for link, passes in matches.links key (link.from, link.to) {
     <Thread link={link} passes={passes}/>
   }
-  if spotlight.player is not none { <Counts/> }
+  if spotlight.player is not none and replay.showing is none { <Counts/> }
 }
 
 view Counts() {
