@@ -57,11 +57,13 @@ pub fn arcs_through(stops: [Point], bend: F64) -> List<Arc> {
   for i in 1..stops.size {
     (from, to) = (stops[i - 1], stops[i])
     repeats = arcs.count(arc => arc.from == from and arc.to == to)
-    arcs.push(Arc { from, to, bend: bend * (1.0 + 1.2 * F64(repeats).sqrt()) })
+    arcs.push(Arc { from, to, bend: bend_after(repeats, bend) })
   }
 
   arcs
 }
+
+pub fn bend_after(repeats: Int, bend: F64) -> F64 { bend * (1.0 + 1.2 * F64(repeats).sqrt()) }
 
 pub fn path_through(stops: [Point], bend: F64) -> Text {
   arcs_through(stops, bend).map(arc => arc.path()).join("")

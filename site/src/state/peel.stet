@@ -4,6 +4,7 @@ import ../drawing/figure { most_figures }
 import ../drawing/flight { Piece, takeoff }
 import ../drawing/formation { pitch_width }
 import ../drawing/geometry { Point }
+import ./matches
 import ./motion
 import ./sorting
 import ./spotlight
@@ -11,6 +12,9 @@ import ./team
 
 const seconds_to_peel = 4.2
 const seconds_to_weave = 1.4
+
+// A season fills every row, and flying them all stutters. Those past this many just appear.
+const most_season_pieces = 300
 
 pub var progress = 0.0
 pub var pieces: List<Piece> = []
@@ -50,6 +54,7 @@ fn measure_pieces() -> List<Piece> {
   pitch = page.rect("#pitch") else return []
   var measured = List<Piece>()
   for position, row in sorting.rows {
+    if matches.shows_season and measured.size >= most_season_pieces { break }
     for column, instance in row.instances.first_items(most_figures) {
       slot = page.rect("#figure-{position}-{column}") else continue
       spots = team.lineup.spots_of(instance.shirts)

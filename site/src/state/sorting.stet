@@ -10,7 +10,8 @@ var chosen: Shape? = none
 var previewed: Shape? = none
 
 pub live combinations = find_all(matches.possessions)
-pub live rows = ranked(recurring(@combinations), @order)
+live unranked = recurring(@combinations)
+pub live rows = ranked(@unranked, @order)
 
 pub live chosen_row = @rows.first_where(found => found.shape == @chosen)
 pub live previewed_row = @rows.first_where(found => @is_sorted and found.shape == @previewed)

@@ -43,7 +43,7 @@ view Transport(clip: Clip) {
   />
   <div class="caption">
     <p class="hint">
-      "{replay.position + 1} of {replay.instances.size} · "
+      "{(replay.position + 1).with_commas()} of {replay.instances.size.with_commas()} · "
       {matches.name_possession(clip.instance.possession)}
     </p>
     <Chain possession={clip.whole} start={clip.instance.start} end={clip.instance.end()}/>

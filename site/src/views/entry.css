@@ -31,5 +31,6 @@ input {
 }
 
 .waiting {
+  min-height: 0;
   overflow-wrap: anywhere;
 }

@@ -40,9 +40,13 @@ pub view Entry() {
 
   if not @line.is_blank() { <Unsaved/> }
   if matches.shows_season {
-    if not @line.is_blank() {
-      <p class="panel hint waiting">"“{@line.trim()}” will wait until you open a match."</p>
-    }
+    <p class="panel hint waiting">
+      if @line.is_blank() {
+        "To add or change possessions, open a match."
+      } else {
+        "“{@line.trim()}” will wait until you open a match."
+      }
+    </p>
     return
   }
   <form class="panel" on.submit={add(none)}>

@@ -32,3 +32,12 @@ ol {
   text-align: end;
   overflow-wrap: anywhere;
 }
+
+/* Here the page itself scrolls, and thousands of instances would bury what comes after them. */
+@media (width < 720px) {
+  ol {
+    max-height: 24rem;
+    overflow-y: auto;
+    scrollbar-width: thin;
+  }
+}

@@ -10,7 +10,7 @@ pub view Instances() {
   <h3>"Every time it was played"</h3>
   <SpotlightNote/>
   <ol>
-    for position, instance in replay.instances key position {
+    for position, instance in replay.instances key position row_height 34 {
       whole = matches.possessions.get(instance.possession) else continue
       <li>
         <button

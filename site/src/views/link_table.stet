@@ -4,6 +4,7 @@ import extra/data_table
 import ../rules/possession { Shirt }
 import ../state/matches
 import ../state/spotlight
+import ./threads
 
 data Line { from: Shirt, to: Shirt, passes: Int }
 Line is fields.Fields
@@ -39,7 +40,9 @@ pub view LinkTable() {
     }
   </header>
   <p class="hint">
-    "Each spark in the web is one pass. Choose a player to see just theirs"
+    "Each spark in the web is "
+    if threads.spark_worth == 1 { "one pass" } else { "about {threads.spark_worth} passes" }
+    ". Choose a player to see just theirs"
     if matches.shows_season { "." } else { ", or drag them to where they really play." }
   </p>
   <data_table.Table class="links" table={@table} label="Links" empty="No passes yet." cards={false}>

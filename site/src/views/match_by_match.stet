@@ -20,11 +20,14 @@ pub view MatchByMatch(tallies: List<Tally>) {
   // The bars only show a trend in the matches' own order, so no column sorts.
   live columns = [
     data_table.column("name", "Match", sortable: false, cell_class: "wrap"),
-    data_table.column("played", "Played", sortable: false),
-    data_table.column("shots", "Shots", sortable: false),
-    data_table.column("per_100", "Per 100 passes", sortable: false),
+    data_table.column("played", "Played", sortable: false, width: 48),
+    data_table.column("shots", "Shots", sortable: false, width: 48),
+    data_table.column("per_100", "Per 100 passes", sortable: false, width: 104),
   ]
-  live table = data_table.table(@lines, line => "{line.id}", @columns, is_paged: false)
+
+  // All the lines are on one page, so that the whole trend is drawn.
+  live query = data_table.Query { page_size: max(@lines.size, 1) }
+  live table = data_table.table(@lines, line => "{line.id}", @columns, @query)
 
   <h3>"Match by match"</h3>
   <data_table.Table class="trend" table={@table} label="Match by match" cards={false}>

@@ -51,7 +51,7 @@ test "while paused, each instance can be stepped to or picked, and is shown whol
   tab.click("Next")
   expect outcome(tab) == "Loss"
   expect tab.texts(css(".instance .chain")) == ["1 4 5 4 9 shot", "8 9 8 loss", "7 2 7 goal"]
-  tab.click(css("li:last-child > .instance"))
+  tab.click(css(".instance", showing: "possession 4"))
   expect outcome(tab) == "Goal" and tab.is_disabled("Next")
   expect tab.texts(css(".instance[aria-current=true] .picked")) == ["7", "2", "7"]
 }

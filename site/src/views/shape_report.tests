@@ -22,8 +22,12 @@ test "choosing a shape reports how often a shot followed, against its peers" {
 test "pointing at a row traces its instances on the pitch" {
   tab = open_sorted(lines)
   tab.hover("Replay Relay")
-  expect tab.count(css(".trace")) == 3 and tab.count(css(".trace.scoring")) == 1
-  expect arc_ends(tab, ".trace.scoring") == ["585.0 580.0", "95.0 580.0"]  // To 2, and then 3.
+
+  // The losses were 1 2 3 and 2 3 4, so the pass from 2 to 3 is two lines deep.
+  expect tab.count(css(".trace")) == 5 and tab.count(css(".trace.scoring")) == 2
+  expect arc_ends(tab, ".trace[stroke-opacity='0.64']") == ["95.0 580.0"]
+  expect arc_ends(tab, ".trace.scoring:not(:last-child)") == ["585.0 580.0"]  // To 2,
+  expect arc_ends(tab, ".trace.scoring:last-child") == ["95.0 580.0"]         // and then 3.
   tab.hover("Most played")
   expect tab.count(css(".trace")) == 0
 }

@@ -71,7 +71,7 @@ view ShapeRow(position: Int, row: Row) {
       >
         {name_of(row.shape)}
       </button>
-      <span class="muted">" ×{row.instances.size} "</span>
+      <span class="muted">" ×{row.instances.size.with_commas()} "</span>
       <span class="hint rate">"shot followed " <b>"{row.rate().percent()}%"</b></span>
     </p>
     <div class="figures">
@@ -79,7 +79,7 @@ view ShapeRow(position: Int, row: Row) {
         <Landing position={position} column={column} instance={instance}/>
       }
       if row.instances.size > most_figures {
-        <span class="hint">"and {row.instances.size - most_figures} more"</span>
+        <span class="hint">"and {(row.instances.size - most_figures).with_commas()} more"</span>
       }
     </div>
   </li>

@@ -36,7 +36,7 @@ test "a very long row says how many figures it leaves out, and still counts them
 
   tab.click("Replay Return pass")
   expect tab.count(css(".instance")) == 80
-  tab.click(css("li:last-child > .instance"))
+  tab.click(css(".instance", showing: "possession 80"))
   expect tab.texts(css(".caption .hint")) == ["80 of 80 · possession 80"]
 }
 

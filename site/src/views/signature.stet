@@ -29,7 +29,9 @@ view Card(verdict: Verdict) {
     <div>
       <h2><small>"Signature move "</small>{name_of(row.shape)}</h2>
       <p class="hint">
-        "A shot followed " <b>"{rate.shots} of {rate.played}"</b> " times, or "
+        "A shot followed "
+        <b>"{rate.shots.with_commas()} of {rate.played.with_commas()}"</b>
+        " times, or "
         <strong>"{rate.percent()}%"</strong>
         if peers.played > 0 {
           ", against " <strong>"{peers.percent()}%"</strong>

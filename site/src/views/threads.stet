@@ -1,5 +1,6 @@
 // Draws each directed link as a thread, which is thicker and brighter the more it was played.
 import ../drawing/formation { player_radius }
+import ../drawing/sparks { passes_per_spark }
 import ../rules/web { Link }
 import ../state/matches
 import ../state/replay
@@ -12,6 +13,8 @@ live busiest = max(matches.links.values().max() else 0, 5)
 
 // A crowded web would be one bright blot, so there the middling links give way to the busiest.
 live contrast = (F64(matches.links.values().sum()) / F64(@busiest) / 16.0).clamp(1.0, 4.0)
+
+pub live spark_worth = if matches.shows_season { passes_per_spark(@busiest) } else { 1 }
 
 fn strength(passes: Int) -> F64 { (F64(passes) / F64(@busiest)).pow(@contrast) }
 
@@ -40,7 +43,8 @@ view Counts() {
   for link, passes in matches.links key (link.from, link.to) {
     if is_left_out(link) { continue }
     <g class="count" transform="translate({team.lineup.arc(link.from, link.to).at(0.31).svg()})">
-      <rect x="-13" y="-11" width="26" height="22" rx="7"/>
+      half_width = max(13, 3 + 5 * "{passes}".size)
+      <rect x={-half_width} y="-11" width={2 * half_width} height="22" rx="7"/>
       <text>"{passes}"</text>
     </g>
   }
@@ -49,6 +53,7 @@ view Counts() {
 view Thread(link: Link, passes: Int) {
   live arc = team.lineup.arc(link.from, link.to)
   live weight = strength(passes)
+  live spark_count = (passes + @spark_worth / 2) / @spark_worth
 
   <g
     class="thread"
@@ -60,14 +65,16 @@ view Thread(link: Link, passes: Int) {
       <path class="line" d={@arc.path()} stroke-width={(1.0 + 6.0 * @weight).to_fixed(1)}/>
       <Arrowhead arc={@arc} scale={0.9 + @weight}/>
     </g>
-    // The dashes are one unit apart, so this length gives each pass one spark. They keep clear of
-    // the two players, who would hide them.
-    <path
-      class="sparks"
-      d={@arc.path_within(player_radius + 3.0)}
-      pathLength={passes}
-      stroke-dasharray="0 1"
-      stroke-dashoffset="0.5"
-    />
+    // The dashes are one unit apart, so this length is the number of sparks. They keep clear of the
+    // two players, who would hide them.
+    if @spark_count > 0 {
+      <path
+        class="sparks"
+        d={@arc.path_within(player_radius + 3.0)}
+        pathLength={@spark_count}
+        stroke-dasharray="0 1"
+        stroke-dashoffset="0.5"
+      />
+    }
   </g>
 }

@@ -1,15 +1,28 @@
 // Shows where on the pitch a shape was played, by laying all of its instances over each other.
-import ../drawing/geometry { path_through, pitch_bend }
+import ../drawing/geometry { Arc, bend_after, pitch_bend }
+import ../drawing/trace { traces_of }
 import ../rules/row { Row }
+import ../state/matches
 import ../state/team
+
+// A season's instances would make every link solid, so there the busiest is only this many deep.
+const deepest = 3
 
 pub view Traces(row: Row) {
   // The gold lines are thinner and go on top, so that a link shows both of its outcomes.
-  for index, instance in row.instances.sorted_by(found => found.ending.is_shot) key index {
+  live traces = traces_of(row.instances)
+    .map((traced, times) => (traced, times))
+    .sorted_by(((traced, _)) => traced.is_scoring)
+  live busiest = max(@traces.map(((_, times)) => times).max() else 0, deepest)
+  live thinning = if matches.shows_season { F64(deepest) / F64(@busiest) } else { 1.0 }
+
+  for index, (traced, times) in @traces key index {
+    arc = team.lineup.arc(traced.from, traced.to)
     <path
       class="trace"
-      class.scoring={instance.ending.is_shot}
-      d={path_through(team.lineup.spots_of(instance.shirts), pitch_bend)}
+      class.scoring={traced.is_scoring}
+      d={Arc { ..arc, bend: bend_after(traced.repeats, pitch_bend) }.path()}
+      stroke-opacity={traced.opacity(F64(times) * @thinning).to_fixed(2)}
     />
   }
 }
