@@ -1,5 +1,5 @@
 import test_tabs { css, open_tab, role }
-import ./helpers { drop_text, enter, logged, open_sorted, open_with, totals }
+import ./helpers { drop_text, enter, logged, open_season, open_sorted, open_with, totals }
 
 with test_tabs
 
@@ -158,6 +158,13 @@ test "whatever was picked is forgotten once it has left the match" {
   tab.press_in("Remove possession 2", "enter")
   tab.click("Undo")
   expect tab.count(picked_out) == 0
+}
+
+test "random use of the season never breaks the page" {
+  set_time_limit(120s)
+  tab = open_season()
+  if each(true, false) { tab.click("Watch it") }
+  tab.run_random_steps(60)
 }
 
 test "random use never breaks the page" {

@@ -2,7 +2,7 @@
 // number that it shows with a plain model, which takes only the shapes' names from the rules.
 import random
 import test_tabs { BrowserTab, css }
-import ./helpers { enter, logged, open_with, sparks, totals }
+import ./helpers { enter, logged, open_season, open_with, sparks, toggle_tick, totals }
 import ./rules/possession { Ending, Shirt }
 import ./rules/shape { shape_of }
 import ./rules/shape_names { name_of }
@@ -12,7 +12,8 @@ with test_tabs
 // With so few players, links and shapes often repeat.
 const squad: List<Shirt> = [0, 1, 9, 10, 99]
 
-data Line { shirts: List<Shirt>, ending: Ending }
+// In the season, a line has the name of its match.
+data Line { shirts: List<Shirt>, ending: Ending, game: Text? = none }
 data Run { shirts: List<Shirt>, line: Int, led_to_shot: Bool, is_last: Bool }
 
 fn random_match(seed: u8) -> List<Line> {
@@ -67,7 +68,6 @@ fn expect_web(tab: BrowserTab, lines: [Line]) {
   passes = runs_in(lines, [2])
   (shot_count, goals) =
     (lines.count(line => line.ending != :loss), lines.count(line => line.ending == :goal))
-  expect logged(tab) == lines.reversed().map(line => line.typed())
   expect totals(tab) == "{lines.size} {passes.size} {shot_count} {goals}"
 
   links = passes
@@ -118,6 +118,20 @@ fn expect_rows(tab: BrowserTab, rows: [List<Run>]) {
   expect tab.count(css(".figure.scoring")) == rows.sum(row => shots(row))
 }
 
+fn label(index: Int, lines: [Line]) -> Text {
+  game = lines[index].game else return "possession {index + 1}"
+  "{game}, possession {lines[..index].count(line => line.game == game) + 1}"
+}
+
+fn expect_match_by_match(tab: BrowserTab, row: [Run], lines: [Line], ticked: [Text]) {
+  expect tab.texts(css(".trend td")) == ticked.flat_map(game => {
+    played = row.filter(run => lines[run.line].game == game)
+    passes = runs_in(lines.filter(line => line.game == game), [2]).size
+    per_100 = (F64(100 * played.size) / F64(passes)).round().to_fixed(0)
+    [copy game, "{played.size}", "{shots(played)}", if passes == 0 { "–" } else { per_100 }].list()
+  })
+}
+
 fn expect_report(tab: BrowserTab, row: [Run], lines: [Line]) {
   touches = row[0].shirts.size
   peers = peers_of(row, lines)
@@ -131,7 +145,9 @@ fn expect_report(tab: BrowserTab, row: [Run], lines: [Line]) {
 
   possessions = Set.of(row.map(run => run.line)).size
   at_once = row.count(run => run.led_to_shot and run.is_last)
-  var context = "Played in {possessions.with_noun("possession", "possessions")}."
+  var context = "Played in {possessions.with_noun("possession", "possessions")}"
+  games = Set.of(row.filter_map(run => lines[run.line].game)).size
+  context += if games == 0 { "." } else { " in {games.with_noun("match", "matches")}." }
   if shots(row) > 0 {
     context += " The very next kick was the shot {at_once.with_noun("time", "times")}."
   }
@@ -147,16 +163,21 @@ fn expect_report(tab: BrowserTab, row: [Run], lines: [Line]) {
   expect tab.texts(css(".habits li"))
     == habits.first_items(6).map(same => "{spell(same[0].shirts, " › ")} ×{same.size}")
   expect tab.texts(css(".instance"))
-    == row.map(run => "{lines[run.line].typed()} possession {run.line + 1}")
+    == row.map(run => "{lines[run.line].typed()} {label(run.line, lines)}")
   expect tab.texts(css(".instance .picked")).join(" ")
     == spell(row.flat_map(run => run.shirts), " ")
 }
 
 fn expect_page_to_agree(lines: [Line]) {
   tab = open_with("")
-  tab.set_reduced_motion(true)
   for line in lines { enter(tab, line.typed()) }
+  expect logged(tab) == lines.reversed().map(line => line.typed())
+  expect_findings(tab, lines, [])
+}
 
+// `ticked` has the season's matches, and is empty for a single match.
+fn expect_findings(tab: BrowserTab, lines: [Line], ticked: [Text]) {
+  tab.set_reduced_motion(true)
   rows =
     runs_in(lines, [3, 4, 5]).group_by(run => run.pattern()).values().filter(row => row.size > 1)
   expect_web(tab, lines)
@@ -169,6 +190,7 @@ fn expect_page_to_agree(lines: [Line]) {
   for row in rows {
     tab.click("Replay {name(row)}")
     expect_report(tab, row, lines)
+    expect_match_by_match(tab, row, lines, ticked)
     tab.click("All shapes")
   }
 
@@ -187,4 +209,27 @@ test "the page agrees with the model on either side of five possessions, and of 
   set_time_limit(120s)
   returns = List.filled_by(each(4, 5, 7), i => [0, Shirt(i + 1), 0, Shirt(i + 1), 0].list())
   expect_page_to_agree(returns.map(shirts => Line { shirts, ending: :shot }))
+}
+
+test "the page agrees with the model of random seasons, with an empty match and an unticked one" {
+  set_time_limit(180s)
+  seed = each(0..3)
+  games: List<Text> = ["Rovers", "City", "Friendly", "United"]
+  var lines = List<Line>()
+  for place, game in games {
+    if game == "Friendly" { continue }
+    lines.extend(random_match(u8(20 + 4 * seed + place)).map(line => Line { ..line, game }))
+  }
+
+  tab = open_season(games.map(game => {
+    (game, lines.filter(line => line.game == game).map(line => line.typed()).join("\n"))
+  }))
+
+  left_out = ["Rovers", "City", "United"][seed]
+  toggle_tick(tab, left_out)
+  expect_findings(
+    tab,
+    lines.filter(line => line.game != left_out),
+    games.filter(game => game != left_out),
+  )
 }
