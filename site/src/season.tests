@@ -115,3 +115,19 @@ test "a player stands at their newest place, and can be chosen but not moved" {
   toggle_tick(tab, "United")
   expect spot_of_four(tab) == "translate(425.0 665.0)"
 }
+
+test "looking at the season saves nothing, and unticking and ticking again leaves no mark" {
+  tab = open_season()
+  switch_match(tab, "City")
+  saved = tab.stored(:unsent, "season")
+  switch_match(tab, "Season")
+  tab.set_reduced_motion(true)
+  for button in ["Player 4", "Watch it", "Pause", "Next", "All shapes", "Best shot rate"] {
+    tab.click(button)
+  }
+
+  tab.reload()
+  expect saved is not none and tab.stored(:unsent, "season") == saved
+  for _ in 0..2 { toggle_tick(tab, "Rovers") }
+  expect tab.stored(:unsent, "season") == saved
+}

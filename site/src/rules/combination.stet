@@ -37,6 +37,40 @@ spec fn comes_before(a: Combination, b: Combination) -> Bool {
   if a.start != b.start { a.start < b.start } else { a.shirts.size < b.shirts.size }
 }
 
+pub spec fn is_counted(shirts: [Shirt], ending: Ending, shape: Shape, shots_only: Bool) -> Bool {
+  shape_of(shirts) == shape and not (shots_only and ending == :loss)
+}
+
+// How many of these have the shape. With `shots_only`, they also have to have led to a shot.
+pub spec fn times_among(combinations: [Combination], shape: Shape, shots_only: Bool) -> Int {
+  combinations.count(found => is_counted(found.shirts, found.ending, shape, shots_only))
+}
+
+spec fn times_at(
+  start: Int,
+  touches: Int,
+  whole: Possession,
+  shape: Shape,
+  shots_only: Bool,
+) -> Int {
+  if start < 0 or touches < 0 or start + touches > whole.shirts.size { return 0 }
+  if is_counted(whole.shirts[start..start + touches], whole.ending, shape, shots_only) {
+    1
+  } else {
+    0
+  }
+}
+
+spec fn times_from(start: Int, whole: Possession, shape: Shape, shots_only: Bool) -> Int {
+  times_at(start, 3, whole, shape, shots_only)
+    + times_at(start, 4, whole, shape, shots_only)
+    + times_at(start, 5, whole, shape, shots_only)
+}
+
+pub spec fn times_in(whole: Possession, shape: Shape, shots_only: Bool) -> Int {
+  range_list(0, whole.shirts.size).sum(start => times_from(start, whole, shape, shots_only))
+}
+
 // Combinations may overlap, so 4 8 4 9 holds three: 4 8 4, 4 8 4 9 and 8 4 9.
 pub fn find_all(possessions: [Possession]) -> List<Combination> {
   // A combination never stretches across two possessions, or takes another one's ending.
@@ -58,10 +92,45 @@ pub fn find_all(possessions: [Possession]) -> List<Combination> {
   // They're in the order of play, so none is listed twice.
   claim every i in 1..result.size { comes_before(result[i - 1], result[i]) }
 
+  // What a possession adds to a shape's count doesn't depend on what it's listed with.
+  claim every shape: Shape {
+    every shots_only: Bool {
+      times_among(result, shape, shots_only)
+        == possessions.sum(whole => times_in(whole, shape, shots_only))
+    }
+  }
+
   var combinations = List<Combination>()
   for index, whole in possessions {
+    invariant every shape: Shape {
+      every shots_only: Bool {
+        times_among(combinations, shape, shots_only)
+          == possessions[..index].sum(done => times_in(done, shape, shots_only))
+      }
+    }
+
+    spec before_whole = combinations
     for start in 0..whole.shirts.size {
-      for touches in fewest_touches..=min(most_touches, whole.shirts.size - start) {
+      invariant every shape: Shape {
+        every shots_only: Bool {
+          times_among(combinations, shape, shots_only)
+            == times_among(before_whole, shape, shots_only)
+              + range_list(0, start).sum(at => times_from(at, whole, shape, shots_only))
+        }
+      }
+
+      spec before_start = combinations
+      for touches in fewest_touches..min(most_touches, whole.shirts.size - start) + 1 {
+        invariant every shape: Shape {
+          every shots_only: Bool {
+            times_among(combinations, shape, shots_only)
+              == times_among(before_start, shape, shots_only)
+                + (if touches > 3 { times_at(start, 3, whole, shape, shots_only) } else { 0 })
+                + (if touches > 4 { times_at(start, 4, whole, shape, shots_only) } else { 0 })
+                + (if touches > 5 { times_at(start, 5, whole, shape, shots_only) } else { 0 })
+          }
+        }
+
         combinations.push(Combination {
           possession: index,
           start,

@@ -2,29 +2,26 @@ import ./combination { find_all }
 import ./notation { parse_lines }
 import ./row { recurring }
 
-// The order of the rows mustn't matter, so this tries two.
-fn verdict_on(lines: Str) -> Verdict? {
+fn contenders_in(lines: Str) -> List<Contender> {
   combinations = find_all(parse_lines(lines))
-  rows = recurring(combinations)
-  verdict = signature(rows, combinations)
-  expect signature(rows.reversed(), combinations) == verdict
-  verdict
+  measure(recurring(combinations), combinations)
 }
 
 // The winner's letters, and what put it ahead of the runner-up.
 fn outcome(lines: Str) -> Text {
-  verdict = verdict_on(lines) else return "none"
-  letters = verdict.winner.row.shape.letters()
-  rival = verdict.runner_up else return letters
-  "{letters} {verdict.winner.edge_over(rival)?.name else "?"} {rival.row.shape.letters()}"
+  contenders = contenders_in(lines)
+  expect signature(contenders.reversed()) == signature(contenders)
+  winner = signature(contenders) else return "none"
+  letters = winner.row.shape.letters()
+  rival = runner_up(winner, contenders) else return letters
+  "{letters} {winner.edge_over(rival)?.name else "?"} {rival.row.shape.letters()}"
 }
 
 test "a triangle has 2 extra shots to a return pass's half, with as many shots each" {
   lines = "4 8 4 s\n6 8 10 6 g\n7 9 l\n7 9 7 l\n4 8 4 s\n2 3 5 l\n5 3 2 l\n2 3 5 2 s\n4 5 6 7 l"
-  verdict = verdict_on(lines)
   expect outcome(lines) == "ABCA more_extra_shots ABA"
-  expect verdict?.winner.extra_shots() == Fraction { over: 2, under: 1 }
-  expect verdict?.runner_up?.extra_shots() == Fraction { over: 4, under: 8 }
+  expect contenders_in(lines).filter(it => it.row.shape.comes_back()).map(it => it.extra_shots())
+    == [Fraction { over: 4, under: 8 }, Fraction { over: 2, under: 1 }]
 }
 
 test "a shape needs to recur, bring the ball back, and beat its peers' rate" {
@@ -40,7 +37,8 @@ test "a shape needs to recur, bring the ball back, and beat its peers' rate" {
 }
 
 test "with no peers, every shot is an extra one" {
-  expect verdict_on("4 8 4 s\n4 8 4 s")?.winner.extra_shots() == Fraction { over: 2, under: 1 }
+  expect signature(contenders_in("4 8 4 s\n4 8 4 s"))?.extra_shots()
+    == Fraction { over: 2, under: 1 }
 }
 
 test "the rates aren't rounded, so 1 in 14 beats 1 in 15, though both show as 7%" {

@@ -6,9 +6,9 @@ pub data Link { from: Shirt, to: Shirt }
 
 pub type Web = Map<Link, Int>
 
-spec fn weight(web: Web, link: Link) -> Int { web.get(link) else 0 }
+pub spec fn weight(web: Web, link: Link) -> Int { web.get(link) else 0 }
 
-spec fn times_played(link: Link, shirts: [Shirt]) -> Int {
+pub spec fn times_played(link: Link, shirts: [Shirt]) -> Int {
   range_list(1, shirts.size).count(i => shirts[i - 1] == link.from and shirts[i] == link.to)
 }
 

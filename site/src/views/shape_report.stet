@@ -38,7 +38,11 @@ pub view ShapeReport(row: Row) {
     <Diagram class="emblem" shape={row.shape}/>
     <div>
       <h2>{name_of(row.shape)}</h2>
-      <p class="headline">"A shot followed " <b>"{@rate.shots.with_commas()} of {@rate.played.with_commas()}"</b> " times"</p>
+      <p class="headline">
+        "A shot followed "
+        <b>"{@rate.shots.with_commas()} of {@rate.played.with_commas()}"</b>
+        " times"
+      </p>
     </div>
   </header>
   <Bar label="This shape" rate={@rate} class="own"/>

@@ -1,14 +1,16 @@
 // The one finding that's offered before the web is sorted.
 import icons { Icon }
 import ../rules/shape_names { name_of }
-import ../rules/signature { Edge, Fraction, Verdict, signature }
+import ../rules/signature { Contender, Edge, Fraction, measure, runner_up, signature }
 import ../state/sorting
 import ./figures { Diagram }
 import ./shape_report { open_report }
 
 pub view Signature() {
-  if signature(sorting.rows, sorting.combinations) is some(verdict) {
-    <Card verdict={verdict}/>
+  live contenders = measure(sorting.rows, sorting.combinations)
+
+  if signature(@contenders) is some(winner) {
+    <Card winner={winner} reason={why_it_won(winner, @contenders)}/>
   } else {
     <article class="no-signature">
       <h2>"No shape stands out yet"</h2>
@@ -19,10 +21,10 @@ pub view Signature() {
   }
 }
 
-view Card(verdict: Verdict) {
-  (row, peers) = (verdict.winner.row, verdict.winner.peers)
+view Card(winner: Contender, reason: Str) {
+  (row, peers) = (winner.row, winner.peers)
   (rate, passes) = (row.rate(), row.shape.pass_count())
-  extra = spell_extra_shots(verdict.winner.extra_shots())
+  extra = spell_extra_shots(winner.extra_shots())
 
   <article class="signature">
     <Diagram class="emblem" shape={row.shape}/>
@@ -39,7 +41,7 @@ view Card(verdict: Verdict) {
         } else {
           ". No other {passes}-pass shape was played, so that’s {extra}."
         }
-        " {why_it_won(verdict)}"
+        " {reason}"
       </p>
       <button class="small" on.click={open_report(row.shape)}>
         <Icon name={icons.play}/>"Watch it"
@@ -58,9 +60,9 @@ fn spell_extra_shots(extra: Fraction) -> Text {
   "{tenths / 10}.{tenths % 10} extra shots"
 }
 
-fn why_it_won(verdict: Verdict) -> Text {
-  if verdict.runner_up is some(rival)
-      and verdict.winner.edge_over(rival) is some(edge)
+fn why_it_won(winner: Contender, contenders: [Contender]) -> Text {
+  if runner_up(winner, contenders) is some(rival)
+      and winner.edge_over(rival) is some(edge)
       and tie_break(edge) is some(reason) {
     return "{name_of(rival.row.shape)} has as many extra shots, but this one {reason}."
   }
