@@ -31,11 +31,6 @@ pub proof fn links_add_up(matches: [Match], link: Link) {
   }
 
   sum_splits(matches, play => times_played(link, play.shirts))
-  sum_same(
-    matches,
-    listed => weight(weave(listed.possessions), link),
-    listed => listed.possessions.sum(play => times_played(link, play.shirts)),
-  )
 }
 
 pub proof fn shapes_add_up(matches: [Match], shape: Shape, shots_only: Bool) {
@@ -75,11 +70,6 @@ pub proof fn totals_add_up(matches: [Match]) {
     matches,
     it => totals_of(it.possessions).shots,
     it => it.possessions.count(play => play.ending != :loss),
-  )
-  sum_same(
-    matches,
-    it => totals_of(it.possessions).goals,
-    it => it.possessions.count(play => play.ending == :goal),
   )
 }
 
