@@ -26,16 +26,9 @@ pub fn recurring(combinations: [Combination]) -> List<Row> {
     every j in 0..i { result[i].shape != result[j].shape }
   }
 
-  var rows = List<Row>(), seen = Set<Shape>()
-  for at, combination in combinations {
-    invariant every found in combinations[..at] { seen.has(found.shape()) }
-    invariant every row in rows { seen.has(row.shape) }
-    invariant every met in seen { not recurs(met, combinations) or has_row(rows, met) }
-
-    shape = combination.shape()
-    if seen.has(shape) { continue }
-    seen.add(shape)
-    instances = combinations.filter(found => found.shape() == shape)
+  by_shape = combinations.group_by(found => shape_of(found.shirts))
+  var rows = List<Row>()
+  for shape, instances in by_shape {
     if instances.size >= 2 { rows.push(Row { shape, instances }) }
   }
 
