@@ -2,7 +2,9 @@
 // changed.
 import json { Json }
 import ./possession { Possession, Shirt }
+import ./renumbering { are_linked, is_renumbered, renumbered }
 import ./sample
+import ./totals { totals_of }
 
 const default_name = "My match"
 
@@ -95,6 +97,7 @@ pub type Change =
   | correct(index: Int, seen: Possession, corrected: Possession)
   | remove(index: Int, seen: Possession)
   | rewrite(List<Possession>)
+  | renumber(from: Shirt, to: Shirt)
   | place(Placement)
   | rename(Text)
   | start(Text)
@@ -163,6 +166,10 @@ spec fn does_just(id: Int, change: Change, was: Season, now: Season) -> Bool {
       sets_possessions(index, played.without(at), was, now)
     :correct(_, _, _) | :remove(_, _) => sets_possessions(index, played, was, now)
     :rewrite(possessions) => sets_possessions(index, possessions, was, now)
+    :renumber(from, to) if played.any(play => are_linked(play, from, to)) =>
+      sets_possessions(index, played, was, now)
+    :renumber(from, to) => sets_possessions(index, after.possessions, was, now)
+      and is_renumbered(played, after.possessions, from, to)
     :place(placement) => changes_only(index, was, now)
       and after == Match { ..before, placements: after.placements }
       and after.placements
@@ -192,6 +199,14 @@ pub fn Season.apply(edit self, id: Int, change: Change) {
 
   // The coach never loses anything from a match that they weren't changing.
   claim every listed in old @matches { listed.id == id or @matches.has(listed) }
+
+  // Changing a number never starts a match, changes one's totals or moves a saved place.
+  claim if change is :renumber(_, _) {
+    @matches.size == old @matches.size and every i, was in old @matches {
+      totals_of(@matches[i].possessions) == totals_of(was.possessions)
+        and @matches[i].placements == was.placements
+    }
+  }
 
   // A new match never gets an id that has been given out before.
   claim @next_id >= old @next_id
@@ -226,6 +241,8 @@ pub fn Season.apply(edit self, id: Int, change: Change) {
       if @still_has(index, seen) { _ = @matches[@open].possessions.remove(index) }
     }
     :rewrite(possessions) => @matches[@open].possessions = possessions
+    :renumber(from, to) =>
+      @matches[@open].possessions = renumbered(@matches[@open].possessions, from, to)
     :place(placement) => {
       @matches[@open].placements.retain(other => other.shirt != placement.shirt)
       @matches[@open].placements.push(placement)
@@ -359,6 +376,18 @@ test "what's aimed at a match that Undo took back doesn't land in the next one" 
   season.apply(sample.id, :start("United"))
   season.apply(city, :add(Possession { shirts: [7, 9], ending: :goal }))
   expect season.open_match().name == "My match"
+}
+
+test "a number changes in the match that it's aimed at, and never in the sample" {
+  var season = Season.with_sample()
+  for name in ["Rovers", "City"] {
+    season.apply(sample.id, :start(name))
+    season.apply(season.open_match().id, :add(Possession { shirts: [4, 8], ending: :shot }))
+  }
+
+  for id in [sample.id, season.matches[1].id, 500] { season.apply(id, :renumber(4, 44)) }
+  expect season.matches[0].is_sample()
+  expect season.own_matches().map(listed => listed.possessions[0].shirts[0]) == [44, 4]
 }
 
 test "a match is counted until it's unticked, and the sample never is" {
