@@ -90,6 +90,16 @@ fn shirt_named(word: Str) -> Shirt? {
   Shirt.of(try word.to_int())
 }
 
+// Reads a field that asks for one shirt. Unlike a line, it can't have separators, so "-3" isn't 3.
+pub fn parse_shirt(typed: Str) -> Shirt? {
+  spec word = typed.trim()
+  claim (result is not none) == (1 <= word.size <= 2 and word.bytes.all(byte => byte.is_digit()))
+  claim if result is some(shirt) { parsed_int(word) == shirt }
+
+  digits = typed.trim()
+  if digits.bytes.all(byte => byte.is_digit()) { shirt_named(digits) } else { none }
+}
+
 // These are all of the line's numbers, in order, and no line break comes between them.
 spec fn are_typed_in(shirts: [Shirt], line: Str) -> Bool {
   typed = line.chars.remaining()

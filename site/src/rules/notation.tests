@@ -81,3 +81,10 @@ test "no time is read as shirts, wherever it stands" (minute: Shirt, second: Shi
 }
 
 expect parse("12 - 4 8 shot").shirts == [12, 4, 8]
+
+expect ["0", "00", "07", " 7 ", "99"].map(typed => parse_shirt(typed)) == [0, 0, 7, 7, 99]
+
+test "a shirt by itself is one or two digits, and nothing else" {
+  typed = each("100", "007", "-3", "-0", "+7", "7.5", "7.", "7 9", "7s", "x", "٧", " ", "")
+  expect parse_shirt(typed) is none
+}

@@ -25,3 +25,14 @@ test "a change is the same as retyping the number, if what's retyped can be read
   retyped = parse_lines(write_lines(played).replace("{from}", "{to}")) catch _ { copy played }
   expect renumbered(played, from, to) == retyped
 }
+
+test "a possession counts once, however often the number is in it" {
+  played = parse_lines("14 4 14 goal\n2 3 loss\n14 9 7 shot")
+  expect count_changes(played, 14, 7) == 2 and count_changes(played, 14, 14) == 0
+}
+
+test "a refusal names the first possession that's in the way, or the missing player" {
+  played = parse_lines("4 14 goal\n7 14 loss\n14 7 loss")
+  expect count_changes(played, 14, 7) fails Refusal.linked(14, 7, 2)
+  expect count_changes(played, 1, 7) fails Refusal.player_gone(1)
+}
