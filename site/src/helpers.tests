@@ -89,6 +89,18 @@ pub fn delete_match(tab: BrowserTab) {
   tab.click("Delete")
 }
 
+// Chooses the player, and types their new number without confirming it.
+pub fn type_number(tab: BrowserTab, shirt: Int, typed: Str) {
+  if tab.attribute("Player {shirt}", "aria-pressed") != "true" { tab.click("Player {shirt}") }
+  tab.click("Change number")
+  tab.type("New number", typed)
+}
+
+pub fn change_number(tab: BrowserTab, shirt: Int, typed: Str) {
+  type_number(tab, shirt, typed)
+  tab.press("enter")
+}
+
 pub fn toggle_tick(tab: BrowserTab, name: Str) { tab.click(role(:checkbox, name)) }
 
 // Possessions, passes, shots and goals.

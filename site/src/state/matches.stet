@@ -4,6 +4,7 @@ import extra/undo
 import widgets/toasts
 import ../rules/pool { possessions_in, source_of }
 import ../rules/possession { Shirt }
+import ../rules/renumbering { Refusal, count_changes }
 import ../rules/season { Change, Placement, Season }
 import ../rules/web { weave }
 
@@ -122,6 +123,15 @@ pub fn apply_to(id: Int, change: Change, run: Run? = none) {
   if @all.size > before.matches.size and change is not :start(_) {
     toasts.show("Started a new match, “{@current.name}”.")
   }
+}
+
+// Returns how many possessions changed, in the match as it's saved now.
+pub fn change_number(id: Int, from: Shirt, to: Shirt) -> Int fails Refusal {
+  catch_up()
+  aimed_at = @all.first_where(listed => listed.id == id) else fail Refusal.match_gone
+  changed = count_changes(aimed_at.possessions, from, to)
+  apply_to(id, :renumber(from, to))
+  changed
 }
 
 pub fn tick(id: Int, is_ticked: Bool) {

@@ -30,6 +30,7 @@ pub fn toggle(shirt: Shirt) {
   @picked = if @picked == shirt { none } else { shirt }
 }
 
+pub fn choose(shirt: Shirt) { @picked = shirt }
 pub fn clear() { @picked = none }
 
 pub fn leaves_out(shirts: [Shirt]) -> Bool { @player is some(shirt) and not shirts.has(shirt) }

@@ -1,5 +1,6 @@
 .controls {
   display: flex;
+  flex-wrap: wrap;
   align-items: center;
   gap: 0.25rem;
   min-height: 4rem;
@@ -9,6 +10,7 @@
   flex: 1;
   align-self: stretch;
   height: auto;
+  min-height: 4rem;
   border-radius: 14px;
   font-size: 1.0625rem;
   font-weight: 600;
@@ -26,6 +28,7 @@
 }
 
 .caption {
+  flex: 1 1 7rem;
   display: grid;
   gap: 0.125rem;
   margin-inline-start: 0.75rem;

@@ -5,11 +5,13 @@ import ../state/matches
 import ../state/replay
 import ../state/sorting
 import ./chain { Chain }
+import ./change_number { ChangeNumber }
 import ./icon_button { IconButton }
 
 pub view Controls() {
   <div class="controls">
     if replay.showing is some(showing) { <Transport clip={showing}/> } else { <SortButton/> }
+    <ChangeNumber/>
   </div>
 }
 
