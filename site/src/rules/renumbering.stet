@@ -10,7 +10,7 @@ pub type Refusal =
 
 pub table Refusal.reason(self) -> Text {
   :not_a_shirt              => "Type one shirt number, from 0 to 99."
-  :match_gone               => "This match is gone, probably deleted in another tab."
+  :match_gone               => "This match is no longer open, probably because another tab deleted it."
   :player_gone(shirt)       => "Number {shirt} has left this match, probably by a change in another tab."
   :linked(from, to, number) =>
     "Possession {number} has a pass between {from} and {to}, and {to} can’t pass to {to}."

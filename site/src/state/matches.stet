@@ -125,12 +125,13 @@ pub fn apply_to(id: Int, change: Change, run: Run? = none) {
   }
 }
 
-// Returns how many possessions changed, in the match as it's saved now.
+// Returns how many possessions changed, in the match as it's saved now. `id` is the match that was
+// open when the coach was asked.
 pub fn change_number(id: Int, from: Shirt, to: Shirt) -> Int fails Refusal {
   catch_up()
-  aimed_at = @all.first_where(listed => listed.id == id) else fail Refusal.match_gone
-  changed = count_changes(aimed_at.possessions, from, to)
-  apply_to(id, :renumber(from, to))
+  if @current.id != id { fail Refusal.match_gone }
+  changed = count_changes(@current.possessions, from, to)
+  apply(:renumber(from, to))
   changed
 }
 

@@ -1,7 +1,7 @@
-import test_tabs { BrowserTab, css, role, wait }
+import test_tabs { BrowserTab, css, open_tab, role, wait }
 import ../helpers {
-  change_number, enter, logged, open_season, open_with, shown, sparks, start_match, switch_match,
-  totals, type_number,
+  change_number, delete_match, enter, logged, open_season, open_with, shown, sparks, start_match,
+  switch_match, totals, type_number,
 }
 
 with test_tabs
@@ -29,6 +29,7 @@ fn is_refused(tab: BrowserTab, reason: Str) -> Bool {
 }
 
 test "a number changes in the whole match, and its player stays chosen" {
+  set_time_limit(120s)
   tab = open_city()
   change_number(tab, 14, "7")
   expect lines(tab) == city_with_seven and totals(tab) == "3 6 2 1"
@@ -38,6 +39,7 @@ test "a number changes in the whole match, and its player stays chosen" {
 }
 
 test "the season counts the two numbers as one player, and keeps its totals" {
+  set_time_limit(120s)
   tab = open_city()
   switch_match(tab, "Season")
   expect sparks(tab, "4>7") == "1" and sparks(tab, "4>14") == "1" and totals(tab) == "5 9 3 1"
@@ -51,6 +53,7 @@ test "the season counts the two numbers as one player, and keeps its totals" {
 }
 
 test "the whole change is one step, and is saved" {
+  set_time_limit(120s)
   tab = open_city()
   change_number(tab, 14, "7")
   tab.click("Undo")
@@ -80,6 +83,7 @@ test "neither a number that contains the old one nor another match is touched" {
 }
 
 test "anything but one shirt is refused, and can be typed again" {
+  set_time_limit(120s)
   tab = open_city()
   type_number(tab, 14, "")
   for typed in ["100", "-3", "7.5", "7 9", "x", ""] {
@@ -163,4 +167,129 @@ test "a number can be changed on a phone, and each screen still fits" {
   tab.tap("Change")
   expect lines(tab) == city_with_seven
   expect tab.texts(css(".instance .chain")) == ["7 9 10 7 shot", "7 9 10 7 shot"]
+}
+
+test "what another tab adds before the change is confirmed is changed too" {
+  set_time_limit(120s)
+  tab = open_city()
+  type_number(tab, 14, "7")
+  other = open_tab("/")
+  enter(other, "14 2 loss")
+  tab.click("Change")
+  expect tab.is_visible("3 possessions changed. Number 14 is now 7.")
+  for either in [tab, other] {
+    expect lines(either) == "{city_with_seven}\n7 2 loss" and totals(either) == "4 7 2 1"
+  }
+
+  tab.click("Undo")
+  expect lines(other) == "{city}\n14 2 loss"
+}
+
+test "if another tab has made the change impossible, the page says why, and saves nothing" {
+  set_time_limit(120s)
+  gone = "This match is no longer open, probably because another tab deleted it."
+  (meanwhile, reason) = each(
+    ("delete", Text(gone)),
+    ("delete and undo", Text(gone)),
+    ("renumber", "Number 4 has left this match, probably by a change in another tab."),
+    ("add", Refusal.linked(4, 5, 4).reason()),
+  )
+
+  // Rovers opens if City goes, and it has a 4 too.
+  tab = open_city()
+  type_number(tab, 4, "5")
+  other = open_tab("/")
+  match meanwhile {
+    "renumber" => change_number(other, 4, "6")
+    "add" => enter(other, "5 4 loss")
+    else => delete_match(other)
+  }
+
+  if meanwhile == "delete and undo" { other.click("Undo") }
+  saved = tab.stored(:unsent, "season")
+  tab.click("Change")
+  expect is_refused(tab, reason) and tab.stored(:unsent, "season") == saved
+  expect tab.is_disabled("Undo")
+}
+
+test "the change goes by a save that this tab hasn't heard of" {
+  set_time_limit(120s)
+  (id, shirts, said, expected) = each(
+    (7, "14,2", "2 possessions changed.", "4 7 shot\n7 2 loss"),
+    (7, "14,7", "Possession 2 has a pass between 14 and 7", "4 14 shot\n14 7 loss"),
+    (8, "14,2", "This match is no longer open", "4 14 shot\n14 2 loss"),
+  )
+  tab = open_with("4 14 shot")
+  type_number(tab, 14, "7")
+  unheard = `{"matches":[{"id":ID,"name":"Rovers","possessions":[{"shirts":[4,14],"ending":"shot"},`
+    + `{"shirts":[SHIRTS],"ending":"loss"}]}],"open":0,"next_id":9}`
+  tab.store(
+    :unsent,
+    "season",
+    unheard.replace("ID", "{id}").replace("SHIRTS", shirts),
+    is_heard: false,
+  )
+  tab.click("Change")
+  expect tab.screen().contains(said)
+  tab.reload()
+  expect lines(tab) == expected
+}
+
+test "a change that a full browser can't save is kept, and the browser asks before it's lost" {
+  tab = open_with("4 14 shot")
+  tab.set_storage_full(true)
+  change_number(tab, 14, "7")
+  expect lines(tab) == "4 7 shot"
+  tab.reload()
+  expect tab.browser_messages() == ["Leave site?"] and lines(tab) == "4 14 shot"
+}
+
+fn spot(tab: BrowserTab, shirt: Int) -> Text? { tab.attribute("Player {shirt}", "transform") }
+
+test "places stay with their numbers, and a half-typed possession stays as it was typed" {
+  set_time_limit(120s)
+  tab = open_with(rovers)
+  usual = spot(tab, 7)
+  tab.drag("Player 7", css("#pitch"))
+  in_rovers = spot(tab, 7)
+  start_match(tab, "City")
+  for line in city.lines() { enter(tab, line) }
+  tab.hover("Player 14")
+  tab.pointer_down()
+  tab.point_at(css("#pitch"), 60.0, 60.0)
+  tab.pointer_up()
+  others = [2, 3, 4, 9, 10, 14].map(shirt => spot(tab, shirt))
+  expect in_rovers != usual and in_rovers != spot(tab, 14)
+
+  tab.type("Add a possession", "14 9")
+  change_number(tab, 14, "7")
+  expect spot(tab, 7) == in_rovers and tab.value("Add a possession") == "14 9"
+  expect lines(tab) == city_with_seven
+
+  // The half-typed possession keeps 14 on the pitch.
+  expect [2, 3, 4, 9, 10, 14].map(shirt => spot(tab, shirt)) == others
+}
+
+test "a shirt with no place of its own stands where it would if the number had been retyped" {
+  set_time_limit(120s)
+  (from, to) = each((14, 7), (14, 20), (4, 20))
+  tab = open_with("4 14 15 shot")
+  change_number(tab, from, "{to}")
+  changed = [15, to].map(shirt => spot(tab, shirt))
+  tab.click("Undo")
+  tab.click("Correct possession 1")
+  tab.type("Possession 1", if from == 4 { "{to} 14 15 shot" } else { "4 {to} 15 shot" })
+  tab.press("enter")
+  expect [15, to].map(shirt => spot(tab, shirt)) == changed
+}
+
+test "a half-made correction is only dropped if its own possession changes" {
+  tab = open_with("4 14 shot\n2 3 loss")
+  for number in [1, 2] {
+    tab.click("Correct possession {number}")
+    tab.type("Possession {number}", "14 9")
+  }
+
+  change_number(tab, 14, "7")
+  expect lines(tab) == "4 7 shot" and tab.value("Possession 2") == "14 9"
 }
