@@ -2,7 +2,9 @@
 // number that it shows with a plain model, which takes only the shapes' names from the rules.
 import random
 import test_tabs { BrowserTab, css }
-import ./helpers { enter, logged, open_season, open_with, sparks, toggle_tick, totals }
+import ./helpers {
+  change_number, enter, logged, open_season, open_with, sparks, toggle_tick, totals,
+}
 import ./rules/possession { Ending, Shirt }
 import ./rules/shape { shape_of }
 import ./rules/shape_names { name_of }
@@ -232,4 +234,35 @@ test "the page agrees with the model of random seasons, with an empty match and 
     lines.filter(line => line.game != left_out),
     games.filter(game => game != left_out),
   )
+}
+
+fn Line.renumbered(self, from: Shirt, to: Shirt) -> Line {
+  Line { ..self, shirts: @shirts.map(shirt => if shirt == from { to } else { shirt }) }
+}
+
+test "the page agrees with the model of random matches whose numbers are changed" {
+  set_time_limit(180s)
+  var lines = random_match(u8(40 + each(0..3)))
+
+  // Number 1 borrows 14 for the second half.
+  for at in lines.size / 2..lines.size { lines[at] = lines[at].renumbered(1, 14) }
+  tab = open_with(lines.map(line => line.typed()).join("\n"))
+  changes: List<(Shirt, Shirt)> = [(14, 1), (9, 10), (0, 99), (10, 7)]
+  for (from, to) in changes {
+    changed = lines.count(line => line.shirts.has(from))
+    if changed == 0 { continue }
+    change_number(tab, from, "{to}")
+    if runs_in(lines, [2]).any(pass => pass.shirts.has(from) and pass.shirts.has(to)) {
+      tab.click("Cancel")
+    } else {
+      lines = lines.map(line => line.renumbered(from, to))
+      said = changed.with_noun("possession", "possessions")
+      expect tab.is_visible("{said} changed. Number {from} is now {to}.")
+    }
+
+    expect logged(tab) == lines.reversed().map(line => line.typed())
+  }
+
+  tab.click("Show everyone")
+  expect_findings(tab, lines, [])
 }
