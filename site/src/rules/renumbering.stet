@@ -58,6 +58,9 @@ pub fn renumbered(played: [Possession], from: Shirt, to: Shirt) -> List<Possessi
   // No possession, pass, shot or goal is gained or lost.
   claim totals_of(result) == totals_of(played)
 
+  // It never tries to make a pass to oneself.
+  claim never panics
+
   if played.any(play => has_pass_between(play, from, to)) { return played }
   played.map(play => Possession {
     shirts: play.shirts.map(shirt => if shirt == from { to } else { shirt }),
