@@ -73,3 +73,62 @@ didn't ask, and Undo brought it back.
 - A row's tooltip covers the buttons of the possession below it, and takes a click meant for them.
 - If Escape is pressed over and over in an edited **Edit as text**, it stops closing "Discard your
   changes?" the second time that's asked. **Keep editing** still works, and nothing is lost.
+
+## 2027-01-08, a second look, at e974b12
+
+The code is as it was above, so those two bugs are still open. I drove the released page in Chromium,
+and looked where that review didn't. Phones and their keyboards were only emulated.
+
+- **The replay:** every instance of a small row played in order, with the right letters and ending,
+  with and without reduced motion. Moving a player, adding a possession and a save in another tab
+  didn't upset it.
+- **Long lists:** scrolling showed each of 410 links and 814 instances, at six window sizes from 320
+  to 1,400 pixels wide. Match by match had all of 260 matches.
+- **Acting in the middle of something:** about 6,000 random clicks, taps, keys and resizes in two
+  tabs, without waiting for a peel, a replay or a drag to end, raised no error. That run didn't check
+  counts. Double clicks, double taps and a held Enter removed no extra possession.
+- **Saving:** nothing was lost by ten kills of the browser just after a change, a clock set back a
+  year, a frozen tab, the Back button, or names with quotes, emoji and control characters. Blocked
+  storage was reported. A damaged save was kept, even twice running or with storage full.
+
+I found one more bug, a rare one, and no wrong count of the possessions that were saved.
+
+### Bug
+
+**3. Two lines are joined into one possession if a keyboard inserts them.** The first line has to
+lack its ending.
+
+- Input: these two lines arrive in **Add a possession** as inserted text, and not as a paste. Then
+  press Enter. I used Chromium's `Input.insertText`. A phone keyboard's clipboard or dictation can
+  enter text in that way, but I had no real phone to confirm it on.
+
+      4 8 10
+      7 9 shot
+
+- Right answer: "That's more than one line. Paste it into Edit as text.", which is what Ctrl+V gets
+  for the same text. README.md keeps several lines for **Edit as text**, and SPEC.md says that a
+  combination never stretches across two possessions.
+- What it did: the field showed one line, and saved `4 8 10 7 9 shot` with no warning. That makes up
+  a pass from 10 to 7, and credits the first line with the second's shot. A correction does the same.
+
+### For the owner to decide
+
+- **After a crash, a restored tab can be back in the previous match.** Start Rovers, and later start
+  City and enter two possessions. Kill the browser, and restore its tabs (I marked the profile as
+  closed cleanly, and used `--restore-last-session`). Nothing is lost, but the tab shows Rovers with
+  no notice, and the next possession goes there. That happened in 8 of 9 kills within 12 s of
+  starting City, and in none of 3 after 20 s or more. README.md only promises the right match after a
+  reload or in a new tab. Should a restored tab get it too?
+- **A spreadsheet's row numbers become players.** Paste `1⇥4 8 10⇥shot` and `2⇥7 9⇥loss`, where `⇥`
+  is a tab, into **Edit as text**. They're saved as `1 4 8 10 shot` and `2 7 9 loss`, with no
+  warning. README.md allows that, but it puts a false pass in every line. Should the page ask when
+  the lines start with 1, 2, 3 and so on?
+- **A tap that slides 5 pixels moves a player, and doesn't choose them.** That's on a 360-pixel
+  screen, where 3 pixels still chooses. Choosing is the only way to **Change number**, so it's worth
+  trying on a real phone.
+
+### Small things
+
+- The twentieth shirt outside 1 to 11 is put on top of number 5, as a season's borrowed shirts might
+  be. With shirts 1 to 31 entered in order, 31 hides the 5, and a click there lands on 31.
+- `x` is read as a loss, so `8 x` is saved as `8 loss`. Neither README.md nor the page mentions it.
