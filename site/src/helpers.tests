@@ -50,6 +50,10 @@ pub fn open_season(played: [(Text, Text)] = four_matches, on_phone: Bool = false
   tab
 }
 
+pub fn stored_season(tab: BrowserTab) -> Season {
+  json.decode<Season>(tab.stored(:unsent, "season") else panic("nothing is saved"))
+}
+
 pub fn enter(tab: BrowserTab, line: Str) {
   tab.type("Add a possession", line)
   tab.press("enter")
@@ -76,7 +80,7 @@ pub fn start_match(tab: BrowserTab, name: Str) {
   tab.press("enter")
 }
 
-fn open_menu(tab: BrowserTab) { tab.click(css("button[aria-label^='Match: ']")) }
+pub fn open_menu(tab: BrowserTab) { tab.click(css("button[aria-label^='Match: ']")) }
 
 pub fn switch_match(tab: BrowserTab, name: Str) {
   open_menu(tab)

@@ -1,9 +1,12 @@
 // What a tab couldn't save goes with its next change, beside what other tabs saved meanwhile.
-import json
+import random
 import test_tabs { BrowserTab, open_tab, role }
-import ./helpers { delete_match, enter, logged, open_with, shown, start_match, switch_match }
+import ./helpers {
+  delete_match, enter, logged, open_menu, open_with, shown, start_match, stored_season,
+  switch_match,
+}
 import ./rules/notation
-import ./rules/season { Season }
+import ./rules/season { Match }
 
 with test_tabs
 
@@ -27,8 +30,8 @@ fn says_unsaved(tab: BrowserTab) -> Bool {
 
 // Each saved match's name and lines, such as "City: 7 9 loss, 5 6 loss".
 fn saved_matches(tab: BrowserTab) -> List<Text> {
-  saved = json.decode<Season>(tab.stored(:unsent, "season") else panic("nothing is saved"))
-  saved.matches.map(listed => "{listed.name}: {listed.possessions.map(notation.write).join(", ")}")
+  stored_season(tab).matches
+    .map(listed => "{listed.name}: {listed.possessions.map(notation.write).join(", ")}")
 }
 
 test "the next change saves what the tab hadn't, though another has opened or deleted a match" {
@@ -75,4 +78,87 @@ test "while storage stays full, the page keeps saying so, and the browser asks b
   expect logged(first) == ["8 9 goal", "3 4 5 shot", "7 9 loss"] and says_unsaved(first)
   first.reload()
   expect first.browser_messages() == ["Leave site?"]
+}
+
+type Step = enter | correct | remove | move | start | open | delete | fill_or_free
+
+// Entering is the likeliest, so that the others have something to harm.
+const step_choices: List<Step> = [Step.enter, :enter, :enter, :fill_or_free].list() + Step.all
+
+// A line that no other step enters, and the tab that it was entered in.
+data Entry { line: Text, tab: Int }
+
+fn lines_in(matches: [Match]) -> List<Text> {
+  matches.flat_map(listed => listed.possessions.map(notation.write))
+}
+
+// Returns the lines that the coach saw and chose to be rid of, or none if the step couldn't be
+// taken.
+fn take_step(tab: BrowserTab, step: Step, turn: Int, line: Str) -> List<Text>? {
+  before = logged(tab)
+  if step is :correct | :remove | :move and before.is_empty() { return none }
+  match step {
+    :enter => enter(tab, line)
+    :correct => {
+      tab.click("Correct possession 1")
+      tab.type("Possession 1", line)
+      tab.press("enter")
+    }
+    :remove => tab.press_in("Remove possession 1", "enter")
+    :move => tab.press_in("Player 4", if turn % 2 == 0 { "left" } else { "up" })
+    :start => start_match(tab, "Week {turn}")
+    :open => {
+      open_menu(tab)
+      names = tab.texts(role(:menuitemradio))[1..].list()
+      tab.click(role(:menuitemradio, names[turn % names.size]))
+    }
+    :delete => delete_match(tab)
+    :fill_or_free => return none
+  }
+
+  match step {
+    :correct | :remove => before.last_items(1).list()
+    :delete => before
+    else => List<Text>()
+  }
+}
+
+test "whatever two tabs do as storage fills and frees, a possession is saved or said not to be" {
+  set_time_limit(240s)
+  var dice = random.new(each(0..6))
+  tabs = [open_with("4 8 shot"), open_tab("/")]
+  enter(tabs[0], "4 9 shot")
+  var wanted = ["4 8 shot", "4 9 shot"].map(line => Entry { line, tab: 0 })
+  var ever_entered = wanted.map(entry => entry.line), is_full = false
+
+  // At the end there's room, and each tab makes one more change.
+  for turn in 0..32 {
+    is_ending = turn >= 30
+    at = if is_ending { turn % 2 } else { dice.below(2) }
+    step = if is_ending { Step.enter } else { step_choices[dice.below(step_choices.size)] }
+    is_full = not is_ending and is_full != (step == :fill_or_free)
+    for tab in tabs { tab.set_storage_full(is_full) }
+
+    line = "4 {10 + turn} loss"
+    given_up = take_step(tabs[at], step, turn, line) else continue
+    wanted.retain(entry => not given_up.has(entry.line))
+    if step is :enter | :correct {
+      wanted.push(Entry { line, tab: at })
+      ever_entered.push(line)
+    }
+
+    if not is_full { expect not says_unsaved(tabs[at]) }
+    saved = stored_season(tabs[at])
+    for entry in wanted {
+      expect lines_in(saved.matches).has(entry.line) or says_unsaved(tabs[entry.tab])
+    }
+
+    // None is made up, or counted twice in the season.
+    expect lines_in(saved.matches).all(kept => ever_entered.has(kept))
+    counted = lines_in(saved.ticked_matches())
+    expect Set.of(counted).size == counted.size
+  }
+
+  for tab in tabs { switch_match(tab, "Season") }
+  expect shown(tabs[0]) == shown(tabs[1]) and not tabs.any(says_unsaved)
 }

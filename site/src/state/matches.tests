@@ -1,6 +1,6 @@
 import json
 import test_tabs { BrowserTab, TabStorageArea, open_blank_tab, open_tab, role }
-import ../helpers { enter, logged, open_with }
+import ../helpers { enter, logged, open_with, stored_season }
 import ../rules/notation
 
 with test_tabs
@@ -32,10 +32,6 @@ test "the coach is told just when the saved matches can't be read" {
   if each(true, false) { tab.reload() }
   is_told = tab.texts(role(:alert)).any(alert => alert.contains("couldn’t be read"))
   expect is_told == (text != good) and is_told != tab.is_visible("Match: Rovers")
-}
-
-fn stored_season(tab: BrowserTab) -> Season {
-  json.decode<Season>(tab.stored(:unsent, "season") else panic("nothing is saved"))
 }
 
 // Another tab adds to Rovers and starts City, and this one hasn't heard yet.
