@@ -23,7 +23,7 @@ pub data Match {
   is_unticked: Bool? = none,
 }
 
-pub type Season { pub readonly matches: List<Match>, open: Int, next_id: Int }
+pub type Season { pub readonly matches: List<Match>, open: Int, pub readonly next_id: Int }
   where 0 <= open < matches.size
   // No two matches have one id, and the next one can't get an id that's in use.
   // allow(slow-guard): each match is started by hand, so there are hundreds at most.
@@ -78,6 +78,8 @@ pub fn Season.open_match(self) -> Match {
 
   @matches[@open]
 }
+
+pub fn Season.find(self, id: Int) -> Match? { @matches.first_where(listed => listed.id == id) }
 
 // `kept` is the id of the match that a tab had open, or none for a new tab.
 pub fn Season.match_to_show(self, kept: Int?) -> Match {
@@ -308,6 +310,23 @@ pub fn Season.tick(edit self, id: Int, is_ticked: Bool) {
   index = @matches.find_where(listed => listed.id == id) else return
   @matches[index].is_unticked = if is_ticked { none } else { true }
 }
+
+// Replaces the match that has this one's id. If there's none, it goes in after the match whose id
+// is `after`, or else first. The open match stays open.
+pub fn Season.put(edit self, version: Match, after: Int? = none) {
+  if @matches.find_where(listed => listed.id == version.id) is some(index) {
+    @matches[index] = version
+    return
+  }
+
+  position = (@matches.find_where(listed => listed.id == after) else -1) + 1
+  @next_id = max(@next_id, version.id + 1)
+  @matches.insert(position, version)
+  if position <= @open { @open += 1 }
+}
+
+// Leaves this many ids for other tabs to give out.
+pub fn Season.skip_ids(edit self, count: Size) { @next_id += count }
 
 // Whether the step between this and another version was a tick or an untick.
 pub fn Season.is_a_tick_away(self, version: Season) -> Bool {
