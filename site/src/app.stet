@@ -11,11 +11,11 @@ import ./views/log { LogPanel }
 import ./views/masthead { Masthead }
 import ./views/match_menu
 import ./views/pitch { Pitch }
+import ./views/save_warning { SaveWarning }
 import ./views/shape_report { ShapeReport }
 import ./views/shape_rows { ShapeRows }
 import ./views/signature { Signature }
 import ./views/sky { Sky }
-import ./views/unsaved { Unsaved }
 
 // No handler deletes a match unless the coach has said yes to deleting that very match.
 claim before matches.apply_to(id, change) {
@@ -23,6 +23,7 @@ claim before matches.apply_to(id, change) {
 }
 
 view Page() {
+  if matches.has_failed_to_save { <SaveWarning/> }
   <main class="dark">
     <Masthead/>
     <Entry/>
@@ -39,7 +40,6 @@ view Page() {
     </section>
     <LogPanel/>
     <Sky/>
-    if matches.has_failed_to_save { <Unsaved/> }
     <dialog.ConfirmDialog/>
     <toasts.ToastList/>
     <tooltips.Tooltips/>

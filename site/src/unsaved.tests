@@ -1,9 +1,9 @@
 // What a tab couldn't save goes with its next change, beside what other tabs saved meanwhile.
 import random
-import test_tabs { BrowserTab, open_tab, role }
+import test_tabs { BrowserTab, css, open_tab, role }
 import ./helpers {
-  delete_match, enter, logged, open_menu, open_with, shown, start_match, stored_season,
-  switch_match,
+  change_number, delete_match, enter, logged, open_menu, open_with, shown, start_match,
+  stored_season, switch_match, toggle_tick,
 }
 import ./rules/notation
 import ./rules/season { Match }
@@ -78,6 +78,88 @@ test "while storage stays full, the page keeps saying so, and the browser asks b
   expect logged(first) == ["8 9 goal", "3 4 5 shot", "7 9 loss"] and says_unsaved(first)
   first.reload()
   expect first.browser_messages() == ["Leave site?"]
+}
+
+test "the warning stays in view on a phone, however far the page is scrolled" {
+  tab = open_with("4 8 shot\n".repeat(9), on_phone: true)
+  while_full(tab, () => tab.click("Remove possession 1"))
+  expect tab.bounding_box(css("h1")).y < 0.0 and tab.bounding_box(role(:alert)).y == 0.0
+}
+
+test "any kind of change saves the rest, even if the tab hasn't heard the other's save" {
+  set_time_limit(120s)
+  tab = open_with("4 14 shot")
+  while_full(tab, () => enter(tab, "3 s"))
+  unheard = `{"matches":[{"id":7,"name":"Rovers","possessions":[{"shirts":[4,14],"ending":"shot"},`
+    + `{"shirts":[14],"ending":"loss"}]}],"open":0,"next_id":8}`
+  tab.store(:unsent, "season", unheard, is_heard: each(true, false))
+  step = each("renumber", "tick", "open")
+  match step {
+    "renumber" => change_number(tab, 14, "7")
+    "tick" => {
+      switch_match(tab, "Season")
+      toggle_tick(tab, "Rovers")
+    }
+    else => switch_match(tab, "Rovers")
+  }
+
+  shirt = if step == "renumber" { 7 } else { 14 }
+  expect saved_matches(tab) == ["Rovers: 4 {shirt} shot, {shirt} loss, 3 shot"]
+  expect not says_unsaved(tab)
+}
+
+test "Undo takes back the change that saved the rest, but never reaches the other tab's" {
+  set_time_limit(120s)
+  (first, second) = open_two()
+  while_full(first, () => enter(first, "3 4 5 s"))
+  enter(second, "2 3 l")
+  expect first.is_disabled("Undo") and not second.is_disabled("Undo")
+  enter(first, "5 6 l")
+  first.click("Undo")
+  expect logged(second) == ["3 4 5 shot", "2 3 loss", "7 9 loss"] and first.is_disabled("Undo")
+}
+
+test "when two tabs' changes clash, both are kept, and the page says so" {
+  set_time_limit(120s)
+  (first, second) = open_two()
+  while_full(first, () => change_number(first, 7, "6"))
+  is_deleted = each(true, false)
+  if is_deleted { delete_match(second) } else { change_number(second, 7, "8") }
+  enter(first, "1 g")
+  if is_deleted {
+    expect saved_matches(first)[1..] == ["City: 6 9 loss, 1 goal"]
+    expect first.is_visible("“City” was deleted in one tab and changed in another, so it’s kept.")
+  } else {
+    expect saved_matches(first)[1..] == ["City: 8 9 loss, 1 goal", "City (copy): 6 9 loss"]
+    expect first.is_visible(
+      "Another tab also changed “City”, so this tab’s version is kept as “City (copy)”."
+        + " That’s unticked in the season."
+    )
+  }
+}
+
+test "two tabs that each start a match stay in their own, whether or not either could save it" {
+  set_time_limit(120s)
+  (first, second) = open_two()
+  while_full(first, () => start_match(first, "Cup"))
+  second.set_storage_full(each(true, false))
+  start_match(second, "United")
+  second.set_storage_full(false)
+  enter(second, "2 l")
+  enter(first, "1 g")
+  expect saved_matches(first)[2..] == ["Cup: 1 goal", "United: 2 loss"]
+  expect shown(first) == "Cup: 1 0 1 1" and shown(second) == "United: 1 0 0 0"
+}
+
+test "if the save is erased or damaged meanwhile, the tab saves all that it has" {
+  tab = open_with("4 8 shot")
+  enter(tab, "1 l")
+  while_full(tab, () => enter(tab, "2 l"))
+  damaged: Text? = each(none, some("null"))
+  tab.store(:unsent, "season", damaged)
+  enter(tab, "3 l")
+  expect saved_matches(tab) == ["Rovers: 4 8 shot, 1 loss, 2 loss, 3 loss"]
+  expect tab.stored(:unsent, "season.unread") == damaged
 }
 
 type Step = enter | correct | remove | move | start | open | delete | fill_or_free

@@ -7,6 +7,7 @@ import ../rules/possession { Shirt }
 import ../rules/renumbering { Refusal, count_changes }
 import ../rules/season { Change, Placement, Season }
 import ../rules/web { weave }
+import ./saving { saved_season }
 
 // Arrow keys that move one player in one match, with no other change between them.
 data Run { match_id: Int, shirt: Shirt }
@@ -16,12 +17,8 @@ var history = undo.History<Season>.new(max_steps: 100)
 // The run, if any, that Undo's newest step is still taking in.
 var open_run: Run? = none
 
-// Earlier versions of the page saved here. This one starts from that, and never changes it.
-live inherited = storage.slot("season", Season.with_sample())
-
-// Only :unsent outlasts a killed browser. Undo mustn't erase what another tab has saved.
-live saved =
-  storage.slot("season", @inherited.value, area: :unsent, on.outside_change: forget_history())
+// Undo mustn't erase what another tab has saved.
+live saved = saved_season(on.outside_change: forget_history())
 
 // The id of this tab's own match. It's only read through `found`, which is none in a new tab.
 live own_id = storage.slot("open_match", 0, area: :session, shows_notice: false)
@@ -41,7 +38,7 @@ pub live counted = if @shows_season { @saved.value.ticked_matches() } else { [@c
 pub live possessions = possessions_in(@counted)
 pub live links = weave(@possessions)
 
-pub live is_unreadable = @saved.is_unreadable or (@saved.found is none and @inherited.is_unreadable)
+pub live is_unreadable = @saved.is_unreadable
 pub live has_failed_to_save = @saved.has_failed
 
 pub live can_undo = @history.can_undo()

@@ -80,7 +80,7 @@ test "a possession that can't be saved brings a warning, and is saved with the n
   tab = open_with("")
   tab.set_storage_full(true)
   enter(tab, "4 8 loss")
-  expect tab.has_text(role(:alert), "couldn't be saved")
+  expect tab.has_text(role(:alert), "couldn’t be saved")
   tab.set_storage_full(false)
   enter(tab, "7 9 goal")
   tab.reload()
