@@ -145,6 +145,29 @@ test "every field refuses a time, but takes a period at the end" {
   expect totals(tab) == "1 1 1 0"
 }
 
+test "every field refuses a numbered line, whatever comes before its number" {
+  set_time_limit(120s)
+  (opener, field, button) = each(possession_fields)
+  tab = open_with("7 loss")
+  prefix = if field == "All possessions" { "Line 1: " } else { "" }
+  tab.click(opener)
+  var lines: List<Text> = ["> 1. 4 8 shot", "- 1. 4 8 shot", "\u{3000}1. 4 8 shot"]
+  if field == "All possessions" { lines.push("\u{a0} 1. 4 8 10 shot\n\u{a0} 2. 7 9 loss") }
+  for numbered in lines {
+    tab.type(field, "")
+    tab.paste(field, numbered)
+    tab.click(role(:button, button))
+    expect tab.texts(role(:alert))
+      == [prefix + "Leave out the line’s number. If it’s a shirt, drop the period."]
+    expect totals(tab) == "1 0 0 0"
+  }
+
+  (line, read) = each(("- 4 8 shot", "4 8 shot"), ("4 8. 10 shot", "4 8 10 shot"))
+  tab.type(field, line)
+  tab.click(role(:button, button))
+  expect logged(tab).first() == read
+}
+
 test "whatever was picked is forgotten once it has left the match" {
   tab = open_sorted("4 5 4 loss\n8 9 8 goal")
   picked_out = css(".trace, .left-out, .count")
