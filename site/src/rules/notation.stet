@@ -68,8 +68,25 @@ pub fn mistake_in_paste(pasted: Str) -> Mistake? {
   if spans_lines(pasted.char_list()) { :pasted_lines } else { none }
 }
 
+// Unicode doesn't count the two that have no width.
+fn is_any_space(character: Char) -> Bool {
+  character.is_space() or character is '\u{200b}' | '\u{feff}'
+}
+
+// A period and a space follow some number, and no other number has ended before it.
+spec fn has_list_number(typed: [Char]) -> Bool {
+  any period in 1..typed.size - 1 {
+    typed[period - 1].is_digit()
+      and typed[period] == '.'
+      and is_any_space(typed[period + 1])
+      and every i in 1..period { typed[i].is_digit() or not typed[i - 1].is_digit() }
+  }
+}
+
 // A line of a list, such as "12. 4 8 shot", starts with a number that could pass for a shirt.
 fn is_numbered(line: Str) -> Bool {
+  claim result == has_list_number(line.chars.remaining())
+
   (first, some(rest)) = line.cut('.') else return false
   first.trim().parse_digits(10) is not none
     and rest.char_list().first() is some(next)
@@ -135,7 +152,7 @@ pub fn parse(line: Str, pressed: Ending? = none) -> Possession fails Mistake {
   // Only a line with a mistake in it is refused.
   claim succeeds
     == (is_on_one_line(line.chars.remaining())
-      and not is_numbered(line)
+      and not has_list_number(line.chars.remaining())
       and not has_time(line.chars.remaining())
       and is_well_formed(words_of(line), pressed))
 
