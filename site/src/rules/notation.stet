@@ -84,13 +84,16 @@ spec fn has_list_number(typed: [Char]) -> Bool {
 }
 
 // A line of a list, such as "12. 4 8 shot", starts with a number that could pass for a shirt.
-fn is_numbered(line: Str) -> Bool {
-  claim result == has_list_number(line.chars.remaining())
+fn is_numbered(typed: [Char]) -> Bool {
+  claim result == has_list_number(typed)
 
-  (first, some(rest)) = line.cut('.') else return false
-  first.trim().parse_digits(10) is not none
-    and rest.char_list().first() is some(next)
-    and (next.is_space() or next == '\u{a0}')
+  for i in 1..typed.size - 1 {
+    if typed[i - 1].is_digit() and not typed[i].is_digit() {
+      return typed[i] == '.' and is_any_space(typed[i + 1])
+    }
+  }
+
+  false
 }
 
 // A period or a colon comes directly between two digits, as in "12.30".
@@ -156,9 +159,9 @@ pub fn parse(line: Str, pressed: Ending? = none) -> Possession fails Mistake {
       and not has_time(line.chars.remaining())
       and is_well_formed(words_of(line), pressed))
 
+  if is_numbered(line.char_list()) { fail Mistake.numbered }
   if spans_lines(line.char_list()) { fail Mistake.two_lines }
   if has_time(line.char_list()) { fail Mistake.timed }
-  if is_numbered(line) { fail Mistake.numbered }
 
   var shirts = List<Shirt>(), ending: Ending? = none
   entered = words_of(line)

@@ -59,6 +59,14 @@ test "the number of a line in a list isn't read as a shirt" {
   expect parse(each("4 .8 .10 s", "4 8. 10. Shot.")).shirts == [4, 8, 10]
 }
 
+// The claims share is_any_space with the code, so its characters are checked here.
+test "any kind of space after the period marks a line's number" (indent: Text) {
+  before = indent.char_list().filter(character => not character.is_digit()).map(it => "{it}")
+  for space in " \t\u{b}\u{a0}\u{1680}\u{2003}\u{2007}\u{200b}\u{202f}\u{3000}\u{feff}".chars {
+    expect parse("{before.join("")}12.{space}4 8 shot") fails Mistake.numbered
+  }
+}
+
 test "notes in any style of list are read as they were meant, or refused" (plays: List<Play>) {
   marker = each("- ", "• ", "* ", "N) ", "(N) ", "#N ", "N: ", "N' ", "N. ", "N.\t", " N.\u{a0}")
   possessions = possessions_from(plays)
