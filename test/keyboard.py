@@ -3,6 +3,7 @@
 import contextlib
 import functools
 import http.server
+import itertools
 import json
 import os
 import shutil
@@ -16,6 +17,7 @@ import time
 REFUSAL = "That’s more than one line. Paste it into Edit as text."
 ENTRY = "#entry"
 CORRECTION = "[aria-label='Possession 1']"
+LINE_BREAKS = ["\n", "\r\n", "\r", "\v", "\f", "\x85", "\u2028", "\u2029"]
 
 
 class QuietHandler(http.server.SimpleHTTPRequestHandler):
@@ -61,6 +63,11 @@ class Tab:
     def insert(self, text):
         self.call("Input.insertText", text=text)
 
+    def compose(self, text):
+        """As dictation does, this shows the text first and then commits it."""
+        self.call("Input.imeSetComposition", text=text, selectionStart=0, selectionEnd=0)
+        self.insert(text)
+
     def press_enter(self):
         for kind in ["keyDown", "keyUp"]:
             self.call("Input.dispatchKeyEvent", type=kind, key="Enter", text="\r")
@@ -100,7 +107,25 @@ def state(tab, field):
     return tab.on(field, "value"), tab.texts("[role=alert]"), tab.texts(".log li .number")
 
 
+def check_every_way(tab, field):
+    """Two lines are refused, and one isn't, even if the field already has a part of them."""
+    parts = [("", "4 8 10_7 9 shot", ""), ("4 8 10", "_7 9 shot", ""), ("", "4 8 10_", "7 9 shot")]
+    for send, gap, (before, template, after) in itertools.product(
+        [tab.insert, tab.compose], LINE_BREAKS + [" "], parts
+    ):
+        tab.fill(field, f"{before}99{after}")
+        expect("no advice", lambda: tab.texts("[role=alert]"), [])
+        tab.on(field, f"setSelectionRange({len(before)}, {len(before) + 2})")
+        text = template.replace("_", gap)
+        send(text)
+        outcome = ("4 8 10 7 9 shot", []) if gap == " " else (f"{before}99{after}", [REFUSAL])
+        what = f"{send.__name__} {text!r} between {before!r} and {after!r} in {field}"
+        expect(what, lambda: state(tab, field), (*outcome, ["1."]))
+
+
 def check_field(tab, field):
+    check_every_way(tab, field)
+
     tab.fill(field, "2 ")
     tab.insert("4 8 10\n7 9 shot")
     expect(f"two lines in {field}", lambda: state(tab, field), ("2 ", [REFUSAL], ["1."]))

@@ -102,6 +102,18 @@ test "every field takes a pasted line, and none makes a pass out of a line break
   }
 }
 
+test "a pasted line isn't joined to the one that's already in the field" {
+  (opener, field, _) = each(possession_fields[..2])
+  (key, pasted) = each(("end", "\n7 9 shot"), ("home", "7 9\n"))
+  tab = open_with("7 loss")
+  tab.click(opener)
+  tab.type(field, "4 8 10")
+  tab.press(key)
+  tab.paste(field, pasted)
+  expect tab.texts(role(:alert)) == ["That’s more than one line. Paste it into Edit as text."]
+  expect tab.value(field) == "4 8 10"
+}
+
 test "a one-line field does with dropped text just what it does with pasted text" {
   set_time_limit(240s)
   (opener, field, _) = each(possession_fields[..2])
