@@ -60,12 +60,15 @@ fn spans_lines(typed: [Char]) -> Bool {
   typed[first..last].any(is_line_break)
 }
 
-// A one-line field turns a pasted or dropped line break into a space, so `parse` would never see
-// it.
-pub fn mistake_in_paste(pasted: Str) -> Mistake? {
-  claim (result is none) == is_on_one_line(pasted.chars.remaining())
+// A one-line field drops a line break or turns it into a space, so `parse` would never see it.
+// `before` and `after` are what the field keeps on each side of the new text.
+pub fn mistake_in_insertion(before: Str, inserted: Str, after: Str) -> Mistake? {
+  claim (result is none) == is_on_one_line(
+    before.chars.remaining() + inserted.chars.remaining() + after.chars.remaining()
+  )
 
-  if spans_lines(pasted.char_list()) { :pasted_lines } else { none }
+  typed = before.char_list() + inserted.char_list() + after.char_list()
+  if spans_lines(typed) { :pasted_lines } else { none }
 }
 
 // Unicode doesn't count the two that have no width.

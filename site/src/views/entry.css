@@ -8,7 +8,7 @@ label {
   font: inherit;
 }
 
-input {
+.line-field {
   width: 100%;
   min-height: 2.75rem;
   background: var(--background);

@@ -3,6 +3,7 @@ import ../rules/notation { Mistake }
 import ../rules/possession { Ending }
 import ../state/matches
 import ../state/team
+import ./line_field { LineField }
 import ./unsaved { Unsaved }
 
 pub view Entry() {
@@ -32,12 +33,6 @@ pub view Entry() {
     Window.focus("entry")
   }
 
-  // A drop comes here from on.beforeinput, since on.drop would keep good text out of the field too.
-  fn check_insertion(event: TextEvent) {
-    @mistake = notation.mistake_in_paste(event.text)
-    if @mistake is not none { event.prevent_default() }
-  }
-
   if not @line.is_blank() { <Unsaved/> }
   if matches.shows_season {
     <p class="panel hint waiting">
@@ -51,18 +46,16 @@ pub view Entry() {
   }
   <form class="panel" on.submit={add(none)}>
     <h2><label for="entry">"Add a possession"</label></h2>
-    <input
+    <LineField
       id="entry"
+      class="line-field"
       placeholder="4 8 10 8 9 shot"
-      autocomplete="off"
       autocapitalize="none"
       spellcheck="false"
       aria-describedby="entry-hint"
       aria-invalid={@mistake is not none}
-      value={edit @line}
-      on.input={@mistake = none}
-      on.paste={check_insertion(event)}
-      on.beforeinput={if event.input_type == "insertFromDrop" { check_insertion(event) }}
+      line={edit @line}
+      mistake={edit @mistake}
     />
     <div class="endings">
       for ending in Ending.all {

@@ -67,6 +67,13 @@ test "a half-typed possession is sketched on the pitch, but counts for nothing" 
   expect tab.count(css(".player")) == 0 and tab.is_visible("The pitch is yours.")
 }
 
+test "Enter in the middle of a line adds it, and isn't taken for a line break" {
+  tab = open_with("")
+  tab.type("Add a possession", "4 8 s")
+  for key in ["home", "right", "enter"] { tab.press(key) }
+  expect totals(tab) == "1 1 1 0"
+}
+
 test "two pasted lines aren't joined into one possession" {
   tab = open_with("")
   tab.paste("Add a possession", "4 8\n9 10 shot")

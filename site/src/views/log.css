@@ -9,7 +9,7 @@ header, li, form, .actions {
   align-items: center;
 }
 
-h2, .played, form, input {
+h2, .played, form, .line-field {
   flex: 1;
   min-width: 0;
 }

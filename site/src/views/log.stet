@@ -5,6 +5,7 @@ import ../rules/possession { Possession }
 import ../state/matches
 import ./chain { Chain }
 import ./icon_button { IconButton }
+import ./line_field { LineField }
 import ./match_list { MatchList }
 import ./text_editor { TextEditor }
 import ./unsaved { Unsaved }
@@ -95,20 +96,14 @@ view Correction(index: Int, possession: Possession, on.close) {
     on.close()
   }
 
-  fn check_insertion(event: TextEvent) {
-    @mistake = notation.mistake_in_paste(event.text)
-    if @mistake is not none { event.prevent_default() }
-  }
-
   if @line != notation.write(possession) { <Unsaved/> }
   <form on.submit={save()} on.keydown.escape={on.close()}>
-    <input
+    <LineField
+      class="line-field"
       aria-label="Possession {index + 1}"
       autofocus
-      autocomplete="off"
-      value={edit @line}
-      on.paste={check_insertion(event)}
-      on.beforeinput={if event.input_type == "insertFromDrop" { check_insertion(event) }}
+      line={edit @line}
+      mistake={edit @mistake}
     />
     <IconButton type="submit" label="Save possession {index + 1}" icon={icons.check}/>
     <IconButton
