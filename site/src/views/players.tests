@@ -1,5 +1,8 @@
 import test_tabs { BrowserTab, css, open_tab }
-import ../helpers { delete_match, enter, logged, open_with, start_match, switch_match, toggle_tick }
+import ../drawing/geometry { Point }
+import ../helpers {
+  change_number, delete_match, enter, logged, open_with, start_match, switch_match, toggle_tick,
+}
 
 with test_tabs
 
@@ -9,6 +12,78 @@ fn spot_of_six(tab: BrowserTab) -> Text? { tab.attribute("Player 6", "transform"
 fn point(tab: BrowserTab, x: F64, y: F64) {
   scale = tab.bounding_box(css("#pitch")).width / 680.0
   tab.point_at(css("#pitch"), x * scale, y * scale)
+}
+
+fn spot(tab: BrowserTab, shirt: Int) -> Point {
+  drawn = tab.attribute("Player {shirt}", "transform") else panic("it has no place")
+  numbers = drawn.replace("translate(", "").replace(")", "").words().list()
+  [x, y] = numbers.filter_map(number => number.to_float()) else panic("it isn't a point")
+  Point(x, y)
+}
+
+// Picks the player up, and holds them at a point of the pitch.
+fn carry(tab: BrowserTab, shirt: Int, to: Point) {
+  from = spot(tab, shirt)
+  point(tab, from.x, from.y)
+  tab.pointer_down()
+  point(tab, to.x, to.y)
+}
+
+const right_wing = Point(580.0, 225.0)
+
+test "a player whose spot is taken stands nearby, until it's free again" {
+  set_time_limit(120s)
+  tab = open_with("9 4 shot\n14 loss")
+  carry(tab, 9, right_wing)
+  tab.pointer_up()
+  placed = spot(tab, 9)
+  if each(true, false) { enter(tab, "4 7 s") } else { change_number(tab, 14, "7") }
+  aside = spot(tab, 7)
+  expect spot(tab, 9) == placed and 46.0 < aside.distance(placed) < 80.0
+  for shirt in [9, 7] {
+    point(tab, spot(tab, shirt).x, spot(tab, shirt).y)
+    tab.pointer_down()
+    tab.pointer_up()
+    expect tab.attribute("Player {shirt}", "aria-pressed") == "true"
+  }
+
+  // Stepping aside isn't a step of its own.
+  tab.click("Undo")
+  expect not tab.is_visible("Player 7")
+  tab.click("Redo")
+  tab.reload()
+  expect spot(tab, 9) == placed and spot(tab, 7) == aside
+  switch_match(tab, "Season")
+  expect spot(tab, 9) == placed and spot(tab, 7) == aside
+
+  switch_match(tab, "Rovers")
+  carry(tab, 9, Point(100.0, 500.0))
+  expect spot(tab, 7) == aside
+  tab.pointer_up()
+  expect spot(tab, 7) == right_wing
+}
+
+test "nobody steps aside until a drag ends, and then only if they were never placed" {
+  tab = open_with("9 7 shot")
+  is_placed = each(true, false)
+  if is_placed {
+    for key in ["left", "right"] { tab.press_in("Player 7", key) }
+  }
+
+  carry(tab, 9, right_wing)
+  expect spot(tab, 7) == right_wing
+  tab.pointer_up()
+  expect spot(tab, 9).distance(right_wing) < 2.0 and (spot(tab, 7) == right_wing) == is_placed
+}
+
+test "shirts 1 to 31, or to 40, are all clear of each other, around the usual eleven" {
+  set_time_limit(120s)
+  shirts = List.filled_by(each(31, 40), i => i + 1)
+  tab = open_with(shirts.map(shirt => "{shirt}").join(" ") + " shot")
+  spots = shirts.map(shirt => spot(tab, shirt))
+  for i, here in spots { expect spots[..i].all(other => other.distance(here) >= 46.0) }
+  expect spots[..11].map(here => "{here.x.to_fixed(0)},{here.y.to_fixed(0)}").join(" ")
+    == "340,780 585,580 95,580 445,665 235,665 340,525 580,225 460,385 340,170 225,365 100,225"
 }
 
 test "a dragged player stays on the pitch, takes their links along, and is one step to undo" {
