@@ -7,27 +7,76 @@ pub const pitch_width = 680.0
 pub const pitch_height = 860.0
 pub const player_radius = 23.0
 
+// A finger needs a larger target than the disc.
+pub const reach_radius = 38.0
+
+// Where a player's center can be, which keeps them inside the lines.
+const margin = 45
+const most_across = 635
+const most_down = 795
+
 pub type Formation { pub readonly spots: Map<Shirt, Point> }
 
-// Places players in the order that they appear, so that a new possession never moves anyone.
+// Those whom the coach has placed stand there. The rest come on in the order that they appear, and
+// make way for whoever is there already, so that a newcomer only moves anyone by having a place.
 pub fn Formation.new(shirts: [Shirt], placements: [Placement] = []) -> Formation {
-  var spots = Map<Shirt, Point>(), spares_taken = 0
-  for shirt in Set.of(shirts) {
-    spots[shirt] = usual_spot(shirt) else spare_spot(spares_taken)
+  playing = Set.of(shirts)
+  places = Map.of(placements.filter(it => playing.has(it.shirt)), it => (it.shirt, point_of(it)))
+  var spots = Map<Shirt, Point>(), taken = places.values(), spares_taken = 0
+  for shirt in playing {
+    own = usual_spot(shirt) else spare_spot(spares_taken)
     if usual_spot(shirt) is none { spares_taken += 1 }
-  }
-
-  for placed in placements {
-    if spots.has(placed.shirt) { spots[placed.shirt] = Point(F64(placed.x), F64(placed.y)) }
+    spots[shirt] = places.get(shirt) else free_spot_near(own, taken)
+    if not places.has(shirt) { taken.push(spots[shirt]) }
   }
 
   Formation { spots }
 }
 
-// Keeps a player inside the lines.
-pub fn placement_at(shirt: Shirt, point: Point) -> Placement {
-  Placement { shirt, x: point.x.to_int_clamped(45, 635), y: point.y.to_int_clamped(45, 795) }
+// The same, with one player carried somewhere else. Nobody makes way for them.
+pub fn Formation.carrying(self, carried: Placement) -> Formation {
+  var spots = copy @spots
+  if spots.has(carried.shirt) { spots[carried.shirt] = point_of(carried) }
+  Formation { spots }
 }
+
+// Someone who steps aside leaves this much between the centers, so that the rings don't touch.
+const elbow_room = 2.0 * player_radius + 4.0
+
+fn is_clear(spot: Point, taken: [Point], gap: F64) -> Bool {
+  taken.all(other => other.distance(spot) >= gap)
+}
+
+// Of the 4,560 spots that this tries, a player rules out under 90, so there's room for at least
+// 50 players. If there's none, it gives `own`.
+fn free_spot_near(own: Point, taken: [Point]) -> Point {
+  if is_clear(own, taken, 2.0 * player_radius) { return own }
+
+  var best = own, least_cost = pitch_width + pitch_height
+  for y in margin..=most_down by 10 {
+    for x in margin..=most_across by 10 {
+      spot = Point(F64(x), F64(y))
+      walk = own.distance(spot)
+      if walk >= least_cost or not is_clear(spot, taken, elbow_room) { continue }
+
+      // It's worth a few more steps to keep each disc out of the other's reach.
+      cost = if is_clear(spot, taken, player_radius + reach_radius) { walk } else { walk + 40.0 }
+      if cost < least_cost { (best, least_cost) = (spot, cost) }
+    }
+  }
+
+  best
+}
+
+pub fn placement_at(shirt: Shirt, point: Point) -> Placement {
+  Placement {
+    shirt,
+    x: point.x.to_int_clamped(margin, most_across),
+    y: point.y.to_int_clamped(margin, most_down),
+  }
+}
+
+fn point_of(placed: Placement) -> Point { Point(F64(placed.x), F64(placed.y)) }
 
 pub fn Formation.spot(self, shirt: Shirt) -> Point {
   @spots.get(shirt) else panic("this shirt isn't on the pitch")

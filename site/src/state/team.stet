@@ -19,14 +19,15 @@ pub var has_dragged = false
 pub var draft: List<Shirt> = []
 
 live carried = if @grip is some(held) and @has_dragged and not matches.shows_season {
-  [placement_at(held.shirt, held.now)].list()
+  some(placement_at(held.shirt, held.now))
 } else {
-  []
+  none
 }
 
 live shirts = Set.of(matches.possessions.flat_map(play => play.shirts)).keys()
 
-pub live lineup = Formation(@shirts + @draft, placements: placements_in(matches.counted) + @carried)
+live standing = Formation(@shirts + @draft, placements: placements_in(matches.counted))
+pub live lineup = if @carried is some(placement) { @standing.carrying(placement) } else { @standing }
 
 pub fn sketch(take typed: List<Shirt>) { @draft = typed }
 
@@ -45,7 +46,7 @@ pub fn drag(pointer: Int, across: F64, down: F64) {
 
 pub fn put_down(pointer: Int) {
   if @grip?.pointer != pointer { return }
-  if @carried.first() is some(placement) { matches.apply(:place(placement)) }
+  if @carried is some(placement) { matches.apply(:place(placement)) }
   let_go()
 }
 

@@ -28,7 +28,6 @@ text {
   fill: var(--background);
 }
 
-/* A finger needs a larger target than the disc. */
 .reach {
   fill: transparent;
 }

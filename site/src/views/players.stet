@@ -1,5 +1,5 @@
 // The players, who can be chosen for the spotlight, and moved by dragging or the arrow keys.
-import ../drawing/formation { player_radius }
+import ../drawing/formation { player_radius, reach_radius }
 import ../drawing/geometry { Point }
 import ../rules/possession { Shirt }
 import ../state/spotlight
@@ -46,7 +46,7 @@ view Player(shirt: Shirt, spot: Point) {
     on.pointerup={team.put_down(event.id)}
     on.pointercancel={team.let_go()}
   >
-    <circle class="reach" r="38"/>
+    <circle class="reach" r={reach_radius}/>
     <circle class="disc" r={player_radius}/>
     <text>"{shirt}"</text>
   </g>
