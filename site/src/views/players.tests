@@ -121,6 +121,31 @@ test "a finger drags a player, and doesn't scroll the page" {
   expect spot_of_six(tab) == "translate(45.0 45.0)"
 }
 
+// The pitch's units in one pixel of the screen.
+fn units_a_pixel(tab: BrowserTab) -> F64 { 680.0 / tab.bounding_box(css("#pitch")).width }
+
+// Lands a finger on player 4, slides it through points that are in pixels from there, and lifts it.
+fn touch_four(tab: BrowserTab, path: [(F64, F64)]) {
+  (from, scale) = (spot(tab, 4), units_a_pixel(tab))
+  tab.finger_down(css("#pitch"), from.x / scale, from.y / scale)
+  for (across, down) in path {
+    tab.finger_move(css("#pitch"), from.x / scale + across, from.y / scale + down)
+  }
+
+  tab.finger_up()
+}
+
+test "a shaky tap chooses a player, and a longer slide only moves her" {
+  tab = open_with("4 14 4 goal", on_phone: true)
+  tab.resize(360, 800)
+  usual = spot(tab, 4)
+  is_tap = each(true, false)
+  touch_four(tab, [(if is_tap { 8.0 } else { 30.0 }, 0.0)])
+  expect tab.is_visible("Change number") == is_tap and (spot(tab, 4) == usual) == is_tap
+  if not is_tap { tab.click("Undo") }
+  expect spot(tab, 4) == usual and tab.is_disabled("Undo")
+}
+
 test "a long run of arrow keys leaves a deleted match within Undo's reach" {
   set_time_limit(180s)
   tab = open_with("4 8 shot")
