@@ -146,6 +146,39 @@ test "a shaky tap chooses a player, and a longer slide only moves her" {
   expect spot(tab, 4) == usual and tab.is_disabled("Undo")
 }
 
+test "at any size, a finger taps just if it never goes over 10 pixels from where it landed" {
+  set_time_limit(120s)
+  (width, height) = each((320, 700), (700, 1400), (1280, 800), (2560, 1600))
+  tab = open_with("4 14 4 goal", on_phone: true)
+  tab.resize(width, height)
+  paths: List<List<(F64, F64)>> = [
+    [],
+    [(9.5, 0.0)],
+    [(-7.0, 7.0)],
+    [(9.0, 0.0), (-9.0, 0.0), (0.0, -9.0)],
+    [(0.0, -11.0)],
+    [(-8.0, -8.0)],
+    [(-40.0, 0.0), (-4.0, 0.0)],
+  ]
+  for path in paths {
+    (from, was_chosen) = (spot(tab, 4), tab.attribute("Player 4", "aria-pressed"))
+    touch_four(tab, path)
+    is_tap = path.all(((across, down)) => across.hypot(down) <= 10.0)
+    expect (tab.attribute("Player 4", "aria-pressed") != was_chosen) == is_tap
+    expect (spot(tab, 4) == from) == is_tap
+  }
+}
+
+test "a mouse drags once it has gone 8 of the pitch's units, at any size" {
+  tab = open_with("4 14 4 goal")
+  tab.resize(each(360, 1280), 800)
+  (slide, is_click) = each((5.0, true), (11.0, false))
+  from = spot(tab, 4)
+  carry(tab, 4, from.moved(slide, 0.0))
+  tab.pointer_up()
+  expect tab.is_visible("Change number") == is_click and (spot(tab, 4) == from) == is_click
+}
+
 test "a long run of arrow keys leaves a deleted match within Undo's reach" {
   set_time_limit(180s)
   tab = open_with("4 8 shot")
