@@ -4,16 +4,20 @@ import ../drawing/geometry { Point }
 import ../rules/pool { placements_in }
 import ../rules/possession { Shirt }
 import ./matches
+import ./spotlight
 
-// A press has to travel this far over the pitch to be a drag, and not a shaky click.
+// A mouse has to travel this far over the pitch to drag, and a finger this far over the screen.
 const drag_threshold = 8.0
+const finger_threshold = 10.0
 
-data Grip { shirt: Shirt, pointer: Int, start: Point, now: Point }
+// `landed` is where a finger came down, in the screen's pixels.
+data Grip { shirt: Shirt, pointer: Int, start: Point, now: Point, landed: Point? }
 
 var grip: Grip? = none
 
-// This stays true until the next press, so that the click at the end of a drag can be ignored.
-pub var has_dragged = false
+// These outlast the grip, so that the click at the end of a drag or a tap can be ignored.
+var has_dragged = false
+var has_tapped = false
 
 // The shirts of the possession that's being typed, who take the field at once.
 pub var draft: List<Shirt> = []
@@ -31,23 +35,45 @@ pub live lineup = if @carried is some(placement) { @standing.carrying(placement)
 
 pub fn sketch(take typed: List<Shirt>) { @draft = typed }
 
-pub fn pick_up(shirt: Shirt, pointer: Int) {
+fn on_screen(event: PointerEvent) -> Point { Point(event.client_x, event.client_y) }
+
+pub fn pick_up(shirt: Shirt, event: PointerEvent) {
   spot = @lineup.spot(shirt)
-  @grip = Grip { shirt, pointer, start: spot, now: spot }
+  landed = if event.touch { some(on_screen(event)) } else { none }
+  @grip = Grip { shirt, pointer: event.id, start: spot, now: spot, landed }
   @has_dragged = false
+  @has_tapped = false
 }
 
-pub fn drag(pointer: Int, across: F64, down: F64) {
-  if edit @grip is some(held) and held.pointer == pointer {
-    held.now = held.now.moved(across, down)
-    if held.now.distance(held.start) > drag_threshold { @has_dragged = true }
+// `scale` is the number of the pitch's units in a pixel.
+pub fn drag(event: PointerEvent, scale: F64) {
+  if edit @grip is some(held) and held.pointer == event.id {
+    held.now = held.now.moved(event.dx * scale, event.dy * scale)
+    is_far = if held.landed is some(landed) {
+      landed.distance(on_screen(event)) > finger_threshold
+    } else {
+      held.now.distance(held.start) > drag_threshold
+    }
+
+    if is_far { @has_dragged = true }
   }
 }
 
 pub fn put_down(pointer: Int) {
-  if @grip?.pointer != pointer { return }
+  held = @grip else return
+  if held.pointer != pointer { return }
   if @carried is some(placement) { matches.apply(:place(placement)) }
+
+  // A tap can't wait for its click, since a browser may send none if the finger slid.
+  @has_tapped = held.landed is not none and not @has_dragged
+  if @has_tapped { spotlight.toggle(held.shirt) }
   let_go()
+}
+
+// A click that no pointer made, such as a screen reader's, has a count of 0.
+pub fn click(shirt: Shirt, count: Int) {
+  if not @has_tapped and (count == 0 or not @has_dragged) { spotlight.toggle(shirt) }
+  @has_tapped = false
 }
 
 pub fn let_go() { @grip = none }

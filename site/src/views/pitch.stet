@@ -17,12 +17,7 @@ pub view Pitch() {
   // A ghost of the web stays after the peel, and fades further to make way for a shape.
   live fading = if @traced is none { 0.65 } else { 0.88 }
 
-  fn drag(event: PointerEvent) {
-    scale = pitch_width / event.width
-    team.drag(event.id, event.dx * scale, event.dy * scale)
-  }
-
-  <div id="pitch" on.pointermove={drag(event)}>
+  <div id="pitch" on.pointermove={team.drag(event, pitch_width / event.width)}>
     <Layer aria-hidden="true"><Markings/></Layer>
     <Layer class="glow" style.opacity={1.0 - peel.progress} aria-hidden="true"><Glow/></Layer>
     <Layer style.opacity={1.0 - @fading * peel.progress} role="img" aria-label="The passing web">

@@ -39,9 +39,9 @@ view Player(shirt: Shirt, spot: Point) {
     aria-label="Player {shirt}"
     aria-pressed={spotlight.player == shirt}
     transform="translate({spot.svg()})"
-    on.click={if event.click_count == 0 or not team.has_dragged { spotlight.toggle(shirt) }}
+    on.click={team.click(shirt, event.click_count)}
     on.keydown={press(event)}
-    on.pointerdown={if event.button == 0 { team.pick_up(shirt, event.id) }}
+    on.pointerdown={if event.button == 0 { team.pick_up(shirt, event) }}
     on.pointermove={}
     on.pointerup={team.put_down(event.id)}
     on.pointercancel={team.let_go()}
