@@ -20,10 +20,21 @@ pub type Formation { pub readonly spots: Map<Shirt, Point> }
 // Those whom the coach has placed stand there. The rest come on in the order that they appear, and
 // make way for whoever is there already, so that a newcomer only moves anyone by having a place.
 pub fn Formation.new(shirts: [Shirt], placements: [Placement] = []) -> Formation {
+  // A player stands at the last place that they were given, whoever else is there.
+  claim every at, placed in placements {
+    not shirts.has(placed.shirt)
+      or not is_last_place(at, placements)
+      or identical(result.spots.get(placed.shirt), some(point_of(placed)))
+  }
+
   playing = Set.of(shirts)
-  places = Map.of(placements.filter(it => playing.has(it.shirt)), it => (it.shirt, point_of(it)))
+  places = places_of(playing, placements)
   var spots = Map<Shirt, Point>(), taken = places.values(), spares_taken = 0
   for shirt in playing {
+    invariant every other, place in places {
+      _rest.has(other) or identical(spots.get(other), some(place))
+    }
+
     own = usual_spot(shirt) else spare_spot(spares_taken)
     if usual_spot(shirt) is none { spares_taken += 1 }
     spots[shirt] = places.get(shirt) else free_spot_near(own, taken)
@@ -31,6 +42,28 @@ pub fn Formation.new(shirts: [Shirt], placements: [Placement] = []) -> Formation
   }
 
   Formation { spots }
+}
+
+spec fn is_last_place(at: Int, placements: [Placement]) -> Bool {
+  require 0 <= at < placements.size
+
+  every later in at + 1..placements.size { placements[later].shirt != placements[at].shirt }
+}
+
+fn places_of(playing: Set<Shirt>, placements: [Placement]) -> Map<Shirt, Point> {
+  var places = Map<Shirt, Point>()
+  for done, placed in placements {
+    invariant every shirt, _ in places { playing.has(shirt) }
+    invariant every at, earlier in placements[..done] {
+      not playing.has(earlier.shirt)
+        or not is_last_place(at, placements)
+        or identical(places.get(earlier.shirt), some(point_of(earlier)))
+    }
+
+    if playing.has(placed.shirt) { places[placed.shirt] = point_of(placed) }
+  }
+
+  places
 }
 
 // The same, with one player carried somewhere else. Nobody makes way for them.

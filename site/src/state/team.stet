@@ -31,7 +31,12 @@ live carried = if @grip is some(held) and @has_dragged and not matches.shows_sea
 live shirts = Set.of(matches.possessions.flat_map(play => play.shirts)).keys()
 
 live standing = Formation(@shirts + @draft, placements: placements_in(matches.counted))
-pub live lineup = if @carried is some(placement) { @standing.carrying(placement) } else { @standing }
+
+pub live lineup = if @carried is some(placement) {
+  @standing.carrying(placement)
+} else {
+  @standing
+}
 
 pub fn sketch(take typed: List<Shirt>) { @draft = typed }
 
