@@ -19,8 +19,32 @@ fn only_adds(base: [Possession], now: [Possession]) -> Bool {
   now.size >= base.size and now[..base.size] == base
 }
 
+spec fn times(play: Possession, played: [Possession]) -> Int { played.count(it => it == play) }
+
 // Both tabs' changes to a match's possessions, or none if they clash.
 fn joined(base: [Possession], unsaved: [Possession], saved: [Possession]) -> List<Possession>? {
+  // They only clash if each tab did more than add, and they didn't do the same.
+  spec either_only_adds =
+    base == unsaved[..min(base.size, unsaved.size)] or base == saved[..min(base.size, saved.size)]
+  claim (result is none) == (not either_only_adds and unsaved != saved)
+
+  // Nothing that's new in either is dropped.
+  claim if result is some(both) {
+    (every play in unsaved { base.has(play) or both.has(play) })
+      and every play in saved { base.has(play) or both.has(play) }
+  }
+
+  // What each tab added or removed counts just once, so no possession is lost, doubled or made up.
+  claim if result is some(both) {
+    if either_only_adds {
+      every play: Possession {
+        times(play, both) == times(play, unsaved) + times(play, saved) - times(play, base)
+      }
+    } else {
+      both == saved
+    }
+  }
+
   if only_adds(base, unsaved) { return saved + unsaved[base.size..] }
   if only_adds(base, saved) { return unsaved + saved[base.size..] }
   if unsaved == saved { saved.list() } else { none }
@@ -37,6 +61,8 @@ fn joined_places(base: [Placement], unsaved: [Placement], saved: [Placement]) ->
 
 // The saved match, with these possessions, and with whatever else only this tab changed.
 fn joined_match(base: Match, unsaved: Match, saved: Match, possessions: [Possession]) -> Match {
+  claim result.id == saved.id and result.possessions == possessions
+
   var both = Match {
     ..saved,
     name: if saved.name == base.name { unsaved.name } else { saved.name },
@@ -53,10 +79,36 @@ fn joined_match(base: Match, unsaved: Match, saved: Match, possessions: [Possess
   both
 }
 
+spec fn holds(season: Season, id: Int, play: Possession) -> Bool {
+  season.find(id) is some(found) and found.possessions.has(play)
+}
+
+// What was entered in this version of a match is still in that match.
+spec fn stays(version: Match, base: Season, season: Season) -> Bool {
+  every play in version.possessions {
+    holds(base, version.id, play) or holds(season, version.id, play)
+  }
+}
+
 // Puts this tab's unsaved changes into `season`, which starts as what's saved now.
 pub fn merge(edit season: Season, base: Season, unsaved: Season) -> List<Clash> {
+  // No possession that either tab has entered is dropped, though this tab's may be in a copy.
+  claim every theirs in old season.matches { stays(theirs, base, season) }
+  claim every mine in unsaved.matches {
+    stays(mine, base, season) or any kept in season.matches { kept.possessions == mine.possessions }
+  }
+
   var clashes = List<Clash>(), set_aside = List<Match>(), previous: Int? = none
-  for mine in unsaved.matches {
+  for at, mine in unsaved.matches {
+    invariant every theirs in old season.matches { stays(theirs, base, season) }
+    invariant every later in unsaved.matches[at..] {
+      season.find(later.id) == (old season).find(later.id)
+    }
+
+    invariant every done in unsaved.matches[..at] {
+      stays(done, base, season) or set_aside.has(done)
+    }
+
     match (base.find(mine.id), season.find(mine.id)) {
       (none, none) => season.put(mine, after: previous)
       (some(was), none) => {
@@ -77,13 +129,10 @@ pub fn merge(edit season: Season, base: Season, unsaved: Season) -> List<Clash> 
     previous = mine.id
   }
 
-  for mine in set_aside {
-    name = name_of_copy(mine.name)
-    season.put(Match { ..mine, id: season.next_id, name, is_unticked: true }, after: mine.id)
-    clashes.push(:copied(mine.name))
-  }
-
   for was in base.matches {
+    invariant every theirs in old season.matches { stays(theirs, base, season) }
+    invariant every mine in unsaved.matches { stays(mine, base, season) or set_aside.has(mine) }
+
     if unsaved.find(was.id) is not none { continue }
     saved = season.find(was.id) else continue
     if saved.possessions == was.possessions {
@@ -91,6 +140,21 @@ pub fn merge(edit season: Season, base: Season, unsaved: Season) -> List<Clash> 
     } else {
       clashes.push(:undeleted(saved.name))
     }
+  }
+
+  for at, mine in set_aside {
+    invariant every theirs in old season.matches { stays(theirs, base, season) }
+    invariant every version in unsaved.matches {
+      stays(version, base, season) or set_aside.has(version)
+    }
+
+    invariant every done in set_aside[..at] {
+      any kept in season.matches { kept.possessions == done.possessions }
+    }
+
+    name = name_of_copy(mine.name)
+    season.put(Match { ..mine, id: season.next_id, name, is_unticked: true }, after: mine.id)
+    clashes.push(:copied(mine.name))
   }
 
   clashes

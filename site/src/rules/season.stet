@@ -79,7 +79,12 @@ pub fn Season.open_match(self) -> Match {
   @matches[@open]
 }
 
-pub fn Season.find(self, id: Int) -> Match? { @matches.first_where(listed => listed.id == id) }
+pub fn Season.find(self, id: Int) -> Match? {
+  claim every listed in @matches { listed.id != id or result == listed }
+  claim if result is some(found) { found.id == id and @matches.has(found) }
+
+  @matches.first_where(listed => listed.id == id)
+}
 
 // `kept` is the id of the match that a tab had open, or none for a new tab.
 pub fn Season.match_to_show(self, kept: Int?) -> Match {
@@ -314,6 +319,11 @@ pub fn Season.tick(edit self, id: Int, is_ticked: Bool) {
 // Replaces the match that has this one's id. If there's none, it goes in after the match whose id
 // is `after`, or else first. The open match stays open.
 pub fn Season.put(edit self, version: Match, after: Int? = none) {
+  // It's there, every other match is as it was, and there's nothing else.
+  claim every id: Int {
+    @find(id) == if id == version.id { some(version) } else { (old self).find(id) }
+  }
+
   if @matches.find_where(listed => listed.id == version.id) is some(index) {
     @matches[index] = version
     return
