@@ -122,8 +122,10 @@ pub fn merge(edit season: Season, base: Season, unsaved: Season) -> List<Clash> 
         season.put(joined_match(was, mine, saved, both else saved.possessions))
       }
 
-      // Each tab has brought it back, as Undo does, so there's no telling which changed it.
-      (none, some(saved)) => if mine.possessions != saved.possessions { set_aside.push(mine) }
+      // It was deleted and has come back, as by Undo, so there's nothing earlier to compare with.
+      (none, some(saved)) if only_adds(saved.possessions, mine.possessions) =>
+        season.put(Match { ..saved, possessions: mine.possessions })
+      (none, some(_)) => set_aside.push(mine)
     }
 
     previous = mine.id

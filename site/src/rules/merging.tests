@@ -64,6 +64,15 @@ test "a deleted match only stays if the other tab changed its possessions" {
   expect_merge([:delete], harmless, "")
 }
 
+test "if the other tab undoes its deletion, what this one added needs no copy" {
+  (change, size) = each((add("3 s"), 3), (correct("6 g"), 4))
+  (kept, _) = merged([change], [:delete])
+  var undone = two_matches()
+  _ = merge(edit undone, merged([], [:delete]).0, kept)
+  expect undone.matches.size == size
+  expect undone.matches[size - 1].possessions == kept.matches[2].possessions
+}
+
 test "matches that each tab started are all kept, this tab's first" {
   expect_merge([:start("Cup")], [:start("United")], "City: 7 9 loss, 1 2 loss; Cup: ; United: ")
 }
