@@ -1,5 +1,8 @@
 # Reviews
 
+Bugs 1 to 3 below have since been fixed, as have the hidden player and the shaky tap. README.md has
+the owner's answers to the other questions.
+
 ## 2027-01-08, at e3b2024
 
 I drove the built page in Chromium, with real clicks, keys, pastes and taps.
