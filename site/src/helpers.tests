@@ -1,16 +1,21 @@
 // Steps and questions that the page tests share.
 import json
 import test_tabs { BrowserTab, css, open_blank_tab, role }
+import ./drawing/geometry { Point }
 import ./rules/notation
 import ./rules/season { Match, Season }
 
 // Opens the page with one saved match, which has these lines.
 pub fn open_with(lines: Str, on_phone: Bool = false) -> BrowserTab {
-  open_saved(
-    Match { id: 7, name: "Rovers", possessions: notation.parse_lines(lines) },
-    on_phone: on_phone,
-  )
+  open_saved(rovers_with(lines), on_phone: on_phone)
 }
+
+pub fn match_of(id: Int, name: Str, lines: Str) -> Match {
+  Match { id, name, possessions: notation.parse_lines(lines) }
+}
+
+// A version of the match that `open_with` opens.
+pub fn rovers_with(lines: Str) -> Match { match_of(7, "Rovers", lines) }
 
 // It goes where earlier versions saved, since a test can't write to :unsent before the page opens.
 fn open_stored(season: Str, on_phone: Bool) -> BrowserTab {
@@ -52,6 +57,19 @@ pub fn open_season(played: [(Text, Text)] = four_matches, on_phone: Bool = false
 
 pub fn stored_season(tab: BrowserTab) -> Season {
   json.decode<Season>(tab.stored(:unsent, "season") else panic("nothing is saved"))
+}
+
+// Saves just these matches, as another tab would that had the one at `open` open. Unless
+// `is_heard`, the browser hasn't yet told this tab.
+pub fn save_elsewhere(
+  tab: BrowserTab,
+  matches: List<Match>,
+  open: Int = 0,
+  is_heard: Bool = false,
+) {
+  next_id = 1 + (matches.map(listed => listed.id).max() else panic("a save needs a match"))
+  text = `{"matches":` + json.encode(matches) + `,"open":` + "{open}" + `,"next_id":` + "{next_id}}"
+  tab.store(:unsent, "season", text, is_heard: is_heard)
 }
 
 pub fn enter(tab: BrowserTab, line: Str) {
@@ -119,6 +137,23 @@ pub fn sparks(tab: BrowserTab, link: Str) -> Text? {
 }
 
 pub fn logged(tab: BrowserTab) -> List<Text> { tab.texts(css(".log .chain")) }
+
+// Each row of a table such as ".links", with spaces between its cells.
+pub fn table_rows(tab: BrowserTab, selector: Str, columns: Int) -> List<Text> {
+  tab.texts(css("{selector} td")).chunks(columns).list().map(row => row.join(" "))
+}
+
+// Each line of "Who passes to whom", such as "4 8 3" for three passes from 4 to 8.
+pub fn links(tab: BrowserTab) -> List<Text> { table_rows(tab, ".links", 3) }
+
+// Where a player is drawn, in the pitch's own units.
+pub fn spot(tab: BrowserTab, shirt: Int) -> Point {
+  drawn = tab.attribute("Player {shirt}", "transform") else panic("it has no place")
+  numbers = drawn.strip_prefix("translate(")?.strip_suffix(")") else panic("it isn't a translation")
+  [some(x), some(y)] =
+    numbers.words().list().map(number => number.to_float()) else panic("it isn't a point")
+  Point(x, y)
+}
 
 // Skips the peel, which needs a real browser's layout.
 pub fn open_sorted(lines: Str) -> BrowserTab {

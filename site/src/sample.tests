@@ -1,6 +1,7 @@
 // The sample is for looking at, and what the coach enters is kept out of it.
 import test_tabs { BrowserTab, css, open_tab, role }
-import ./helpers { delete_match, enter, open_saved, start_match, switch_match, totals }
+import ./drawing/geometry { Point }
+import ./helpers { delete_match, enter, open_saved, spot, start_match, switch_match, totals }
 import ./rules/notation
 import ./rules/sample
 import ./rules/season { Match }
@@ -50,7 +51,7 @@ test "the sample can be laid out and deleted, but not renamed or corrected" {
   tab = open_tab("/")
   tab.press_in("Player 6", "left")
   tab.reload()
-  expect tab.attribute("Player 6", "transform") == "translate(320.0 525.0)"
+  expect spot(tab, 6) == Point(320.0, 525.0)
   expect_only_the_sample(tab)
   expect tab.count(css(".log li button")) == 0
   tab.press_in("Edit as text", "tab")
@@ -117,5 +118,5 @@ test "a sample that an earlier version only laid out is still the sample" {
 
   enter(tab, "4 8 4 shot")
   expect totals(tab) == "1 2 1 0"
-  expect tab.attribute("Player 4", "transform") == "translate(50.0 60.0)"
+  expect spot(tab, 4) == Point(50.0, 60.0)
 }

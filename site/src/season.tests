@@ -1,7 +1,8 @@
 // The season shows the ticked matches together, and is only for looking.
 import test_tabs { BrowserTab, css, open_tab, role }
+import ./drawing/geometry { Point }
 import ./helpers {
-  delete_match, enter, open_saved, open_season, shown, sparks, start_match, switch_match,
+  delete_match, enter, open_saved, open_season, shown, sparks, spot, start_match, switch_match,
   toggle_tick,
 }
 import ./rules/notation
@@ -9,8 +10,6 @@ import ./rules/sample
 import ./rules/season { Match }
 
 with test_tabs
-
-fn spot_of_four(tab: BrowserTab) -> Text? { tab.attribute("Player 4", "transform") }
 
 test "the season adds up its matches, and a shape that two of them had once recurs" {
   tab = open_season()
@@ -107,13 +106,13 @@ test "a player stands at their newest place, and can be chosen but not moved" {
   tab.hover("Player 4")
   tab.pointer_down()
   tab.point_at(css("#pitch"), 100.0, 100.0)
-  expect spot_of_four(tab) == "translate(445.0 645.0)"
+  expect spot(tab, 4) == Point(445.0, 645.0)
   tab.pointer_up()
-  expect spot_of_four(tab) == "translate(445.0 645.0)" and tab.stored(:unsent, "season") == saved
+  expect spot(tab, 4) == Point(445.0, 645.0) and tab.stored(:unsent, "season") == saved
   expect tab.attribute("Player 4", "aria-pressed") == "true"
-  expect tab.attribute("Player 6", "transform") == "translate(340.0 525.0)"
+  expect spot(tab, 6) == Point(340.0, 525.0)
   toggle_tick(tab, "United")
-  expect spot_of_four(tab) == "translate(425.0 665.0)"
+  expect spot(tab, 4) == Point(425.0, 665.0)
 }
 
 test "looking at the season saves nothing, and unticking and ticking again leaves no mark" {

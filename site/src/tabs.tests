@@ -1,6 +1,7 @@
 // Each tab keeps its own match open, and shows what the others save.
 import test_tabs { open_tab, wait }
-import ./helpers { delete_match, enter, open_with, shown, start_match, switch_match }
+import ./drawing/geometry { Point }
+import ./helpers { delete_match, enter, open_with, shown, spot, start_match, switch_match }
 
 with test_tabs
 
@@ -94,7 +95,7 @@ test "a new match has the layout of its own tab's match, and Undo goes back to t
   enter(other, "4 8 shot")
   start_match(tab, "United")
   tab.type("Add a possession", "6")
-  expect tab.attribute("Player 6", "transform") == "translate(320.0 525.0)"
+  expect spot(tab, 6) == Point(320.0, 525.0)
   tab.click("Undo")
   expect shown(tab) == "Rovers: 1 1 0 0"
 }

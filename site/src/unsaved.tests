@@ -2,8 +2,8 @@
 import random
 import test_tabs { BrowserTab, css, open_tab, role }
 import ./helpers {
-  change_number, delete_match, enter, logged, open_menu, open_with, shown, start_match,
-  stored_season, switch_match, toggle_tick,
+  change_number, delete_match, enter, logged, open_menu, open_with, rovers_with, save_elsewhere,
+  shown, start_match, stored_season, switch_match, toggle_tick,
 }
 import ./rules/notation
 import ./rules/season { Match }
@@ -90,9 +90,7 @@ test "any kind of change saves the rest, even if the tab hasn't heard the other'
   set_time_limit(120s)
   tab = open_with("4 14 shot")
   while_full(tab, () => enter(tab, "3 s"))
-  unheard = `{"matches":[{"id":7,"name":"Rovers","possessions":[{"shirts":[4,14],"ending":"shot"},`
-    + `{"shirts":[14],"ending":"loss"}]}],"open":0,"next_id":8}`
-  tab.store(:unsent, "season", unheard, is_heard: each(true, false))
+  save_elsewhere(tab, [rovers_with("4 14 shot\n14 loss")], is_heard: each(true, false))
   step = each("renumber", "tick", "open")
   match step {
     "renumber" => change_number(tab, 14, "7")

@@ -1,6 +1,6 @@
 import json
 import test_tabs { BrowserTab, TabStorageArea, open_blank_tab, open_tab, role }
-import ../helpers { enter, logged, open_with, stored_season }
+import ../helpers { enter, logged, match_of, open_with, rovers_with, save_elsewhere, stored_season }
 import ../rules/notation
 
 with test_tabs
@@ -36,11 +36,7 @@ test "the coach is told just when the saved matches can't be read" {
 
 // Another tab adds to Rovers and starts City, and this one hasn't heard yet.
 fn save_unheard(tab: BrowserTab) -> Season {
-  text = `{"matches":[{"id":7,"name":"Rovers","possessions":[{"shirts":[4,8],"ending":"shot"},`
-    + `{"shirts":[5,6],"ending":"loss"}]},`
-    + `{"id":8,"name":"City","possessions":[{"shirts":[4,8],"ending":"shot"}]}],`
-    + `"open":1,"next_id":9}`
-  tab.store(:unsent, "season", text, is_heard: false)
+  save_elsewhere(tab, [rovers_with("4 8 shot\n5 6 loss"), match_of(8, "City", "4 8 shot")], open: 1)
   stored_season(tab)
 }
 
@@ -94,8 +90,7 @@ test "a run of arrow keys doesn't let Undo reach back past a save that the tab h
 
 test "a tab that hasn't heard of its match's deletion adds to no other, and says what it did" {
   tab = open_with("4 8 shot")
-  text = `{"matches":[{"id":8,"name":"City"},{"id":9,"name":"United"}],"open":0,"next_id":10}`
-  tab.store(:unsent, "season", text, is_heard: false)
+  save_elsewhere(tab, [match_of(8, "City", ""), match_of(9, "United", "")])
   newer = stored_season(tab)
   step = each("add", "move", "reload")
   match step {

@@ -1,7 +1,7 @@
 import test_tabs { BrowserTab, css, open_tab, role, wait }
 import ../helpers {
-  change_number, delete_match, enter, logged, open_season, open_with, shown, sparks, start_match,
-  switch_match, totals, type_number,
+  change_number, delete_match, enter, links, logged, match_of, open_season, open_with,
+  save_elsewhere, shown, sparks, spot, start_match, switch_match, totals, type_number,
 }
 
 with test_tabs
@@ -19,10 +19,6 @@ fn open_city(on_phone: Bool = false) -> BrowserTab {
 
 fn lines(tab: BrowserTab) -> Text { logged(tab).reversed().join("\n") }
 fn chosen(tab: BrowserTab) -> List<Text> { tab.texts(css(".player[aria-pressed=true]")) }
-
-fn links(tab: BrowserTab) -> List<Text> {
-  tab.texts(css(".links td")).chunks(3).list().map(row => row.join(" "))
-}
 
 fn is_refused(tab: BrowserTab, reason: Str) -> Bool {
   tab.texts(css("dialog [role=alert]")) == ["Nothing was changed. {reason}"]
@@ -215,20 +211,13 @@ test "if another tab has made the change impossible, the page says why, and save
 test "the change goes by a save that this tab hasn't heard of" {
   set_time_limit(120s)
   (id, shirts, said, expected) = each(
-    (7, "14,2", "2 possessions changed.", "4 7 shot\n7 2 loss"),
-    (7, "14,7", "Possession 2 has a pass between 14 and 7", "4 14 shot\n14 7 loss"),
-    (8, "14,2", "This match is no longer open", "4 14 shot\n14 2 loss"),
+    (7, "14 2", "2 possessions changed.", "4 7 shot\n7 2 loss"),
+    (7, "14 7", "Possession 2 has a pass between 14 and 7", "4 14 shot\n14 7 loss"),
+    (8, "14 2", "This match is no longer open", "4 14 shot\n14 2 loss"),
   )
   tab = open_with("4 14 shot")
   type_number(tab, 14, "7")
-  unheard = `{"matches":[{"id":ID,"name":"Rovers","possessions":[{"shirts":[4,14],"ending":"shot"},`
-    + `{"shirts":[SHIRTS],"ending":"loss"}]}],"open":0,"next_id":9}`
-  tab.store(
-    :unsent,
-    "season",
-    unheard.replace("ID", "{id}").replace("SHIRTS", shirts),
-    is_heard: false,
-  )
+  save_elsewhere(tab, [match_of(id, "Rovers", "4 14 shot\n{shirts} loss")])
   tab.click("Change")
   expect tab.screen().contains(said)
   tab.reload()
@@ -243,8 +232,6 @@ test "a change that a full browser can't save is kept, and the browser asks befo
   tab.reload()
   expect tab.browser_messages() == ["Leave site?"] and lines(tab) == "4 14 shot"
 }
-
-fn spot(tab: BrowserTab, shirt: Int) -> Text? { tab.attribute("Player {shirt}", "transform") }
 
 test "places stay with their numbers, and a half-typed possession stays as it was typed" {
   set_time_limit(120s)

@@ -1,11 +1,7 @@
-import test_tabs { BrowserTab, css }
-import ../helpers { open_season, toggle_tick }
+import test_tabs { css }
+import ../helpers { open_season, table_rows, toggle_tick }
 
 with test_tabs
-
-fn lines(tab: BrowserTab) -> List<Text> {
-  tab.texts(css(".trend td")).chunks(4).list().map(line => line.join(" "))
-}
 
 test "in the season, a report has a line for every ticked match, and in a match it has none" {
   tab = open_season()
@@ -13,14 +9,16 @@ test "in the season, a report has a line for every ticked match, and in a match 
   for button in ["Sort into shapes", "Replay Return pass"] { tab.click(button) }
   expect tab.has_text(css(".context"), "Played in 3 possessions in 2 matches.")
   expect tab.texts(css(".habits li")) == ["4 › 8 › 4 ×2"]
-  expect lines(tab) == ["Rovers 1 1 17", "City 2 1 25", "United 0 0 0", "Friendly 0 0 –"]
+  expect table_rows(tab, ".trend", 4)
+    == ["Rovers 1 1 17", "City 2 1 25", "United 0 0 0", "Friendly 0 0 –"]
   expect tab.texts(css(".often:has([style='width: 75%;'])")) == ["25"]
   expect tab.texts(css(".often:has([style='width: 51%;'])")) == ["17"]
 
   toggle_tick(tab, "Rovers")
   expect tab.has_text(css(".context"), "Played in 2 possessions in 1 match.")
-  expect lines(tab) == ["City 2 1 25", "United 0 0 0", "Friendly 0 0 –"]
+  expect table_rows(tab, ".trend", 4) == ["City 2 1 25", "United 0 0 0", "Friendly 0 0 –"]
 
   tab.click("Open City")
-  expect tab.has_text(css(".context"), "Played in 2 possessions.") and lines(tab).is_empty()
+  expect tab.has_text(css(".context"), "Played in 2 possessions.")
+    and table_rows(tab, ".trend", 4).is_empty()
 }

@@ -1,17 +1,14 @@
-import json
 import test_tabs { BrowserTab, css, open_tab, role }
-import ../helpers { enter, logged, open_season, shown, start_match, switch_match, toggle_tick }
+import ../helpers {
+  enter, logged, open_season, save_elsewhere, shown, start_match, stored_season, switch_match,
+  toggle_tick,
+}
 import ../rules/notation
-import ../rules/season { Season }
 
 with test_tabs
 
 fn ticked(tab: BrowserTab) -> List<Text> { tab.texts(css(".match:has(:checked) label")) }
 fn advice(tab: BrowserTab) -> Text { tab.texts(css(".invitation")).join("") }
-
-fn stored_season(tab: BrowserTab) -> Season {
-  json.decode<Season>(tab.stored(:unsent, "season") else panic("nothing is saved"))
-}
 
 test "the season lists the coach's matches oldest first, ticked, with their totals" {
   tab = open_season()
@@ -95,7 +92,7 @@ test "a tick in a tab that's behind keeps what it hasn't seen, and so does undoi
   toggle_tick(tab, "United")
   var newer = stored_season(tab)
   newer.apply(newer.matches[2].id, :add(notation.parse("4 8 goal")))
-  tab.store(:unsent, "season", json.encode(newer), is_heard: false)
+  save_elsewhere(tab, newer.matches, open: 2)
   toggle_tick(tab, "City")
   expect stored_season(tab).matches[2].possessions.size == 5 and shown(tab) == "Season: 3 6 2 1"
   tab.click("Undo")

@@ -1,24 +1,16 @@
 import test_tabs { BrowserTab, css, open_tab }
 import ../drawing/geometry { Point }
 import ../helpers {
-  change_number, delete_match, enter, logged, open_with, start_match, switch_match, toggle_tick,
+  change_number, delete_match, enter, logged, open_with, spot, start_match, switch_match,
+  toggle_tick,
 }
 
 with test_tabs
-
-fn spot_of_six(tab: BrowserTab) -> Text? { tab.attribute("Player 6", "transform") }
 
 // Moves the pointer to a point that's given in the pitch's own units.
 fn point(tab: BrowserTab, x: F64, y: F64) {
   scale = tab.bounding_box(css("#pitch")).width / 680.0
   tab.point_at(css("#pitch"), x * scale, y * scale)
-}
-
-fn spot(tab: BrowserTab, shirt: Int) -> Point {
-  drawn = tab.attribute("Player {shirt}", "transform") else panic("it has no place")
-  numbers = drawn.replace("translate(", "").replace(")", "").words().list()
-  [x, y] = numbers.filter_map(number => number.to_float()) else panic("it isn't a point")
-  Point(x, y)
 }
 
 // Picks the player up, and holds them at a point of the pitch.
@@ -94,12 +86,12 @@ test "a dragged player stays on the pitch, takes their links along, and is one s
   point(tab, 5.0, 5.0)
   tab.pointer_up()
   point(tab, 300.0, 300.0)
-  expect spot_of_six(tab) == "translate(45.0 45.0)"
+  expect spot(tab, 6) == Point(45.0, 45.0)
   expect (tab.attribute(css(".thread .line"), "d") else "").ends_with(" 45.0 45.0")
   expect tab.attribute("Player 6", "aria-pressed") == "false"
 
   tab.click("Undo")
-  expect spot_of_six(tab) == "translate(340.0 525.0)" and tab.is_disabled("Undo")
+  expect spot(tab, 6) == Point(340.0, 525.0) and tab.is_disabled("Undo")
   tab.click("Player 6")
   expect tab.attribute("Player 6", "aria-pressed") == "true" and tab.is_disabled("Undo")
 }
@@ -109,7 +101,7 @@ test "the arrow keys move a player, who's still there after a reload" {
   tab.press_in("Player 6", "left")
   tab.press("up")
   tab.reload()
-  expect spot_of_six(tab) == "translate(320.0 505.0)"
+  expect spot(tab, 6) == Point(320.0, 505.0)
 }
 
 test "a finger drags a player, and doesn't scroll the page" {
@@ -118,7 +110,7 @@ test "a finger drags a player, and doesn't scroll the page" {
   tab.finger_move(css("#pitch"), 170.0, 100.0)
   tab.finger_move(css("#pitch"), 2.0, 2.0)
   tab.finger_up()
-  expect spot_of_six(tab) == "translate(45.0 45.0)"
+  expect spot(tab, 6) == Point(45.0, 45.0)
 }
 
 // The pitch's units in one pixel of the screen.
@@ -193,9 +185,9 @@ test "a long run of arrow keys leaves a deleted match within Undo's reach" {
   }
 
   tab.press("up")
-  expect spot_of_six(tab) == "translate(340.0 505.0)"
+  expect spot(tab, 6) == Point(340.0, 505.0)
   tab.click("Undo")
-  expect spot_of_six(tab) == "translate(340.0 525.0)"
+  expect spot(tab, 6) == Point(340.0, 525.0)
   tab.click("Undo")
   expect tab.is_visible("Match: Rovers") and logged(tab) == ["4 8 shot"]
 }
@@ -241,12 +233,12 @@ test "a run of arrow keys is one step, which only a change, Undo or Redo ends" {
     else => {}
   }
 
-  (paused_at, possessions) = (spot_of_six(tab), logged(tab))
+  (paused_at, possessions) = (spot(tab, 6), logged(tab))
   for key in ["up", "left"] { tab.press_in("Player 6", key) }
-  ended_at = spot_of_six(tab)
+  ended_at = spot(tab, 6)
   tab.click("Undo")
-  expect spot_of_six(tab) == if ends_run { paused_at } else { "translate(340.0 525.0)" }
+  expect spot(tab, 6) == if ends_run { paused_at } else { Point(340.0, 525.0) }
   expect logged(tab) == possessions
   tab.click("Redo")
-  expect spot_of_six(tab) == ended_at
+  expect spot(tab, 6) == ended_at
 }

@@ -1,12 +1,11 @@
 import test_tabs { BrowserTab, css }
 import ../drawing/geometry { Point }
-import ../helpers { open_with }
+import ../helpers { open_with, spot }
 
 with test_tabs
 
 fn numbers(tab: BrowserTab, target: Str, attribute: Str) -> List<F64> {
-  var text = tab.attribute(target, attribute) else ""
-  for noise in ["translate(", ")", "M", "Q"] { text = text.replace(noise, " ") }
+  text = (tab.attribute(target, attribute) else "").replace("M", " ").replace("Q", " ")
   text.words().list().map(word => word.to_float() else panic("this isn't a number"))
 }
 
@@ -16,13 +15,13 @@ fn sparks_in_view(tab: BrowserTab) -> Int {
   sparks = css("[data-link='1>6'] .sparks")
   curve = numbers(tab, sparks, "d").chunks(2).list().map(pair => Point(pair[0], pair[1]))
   length = numbers(tab, sparks, "pathLength")[0]
-  players = ["Player 1", "Player 6"].map(player => numbers(tab, player, "transform"))
+  players = [1, 6].map(shirt => spot(tab, shirt))
 
   var along = -(numbers(tab, sparks, "stroke-dashoffset").first() else 0.0), count = 0
   while along <= length {
     part = along / length
     dot = curve[0].toward(curve[1], part).toward(curve[1].toward(curve[2], part), part)
-    if along >= 0.0 and players.all(at => dot.distance(Point(at[0], at[1])) > 24.0) { count += 1 }
+    if along >= 0.0 and players.all(at => dot.distance(at) > 24.0) { count += 1 }
     along += 1.0
   }
 
