@@ -1,14 +1,9 @@
 import test_tabs { css, open_tab, role }
-import ./helpers { drop_text, enter, logged, open_season, open_sorted, open_with, totals }
+import ./helpers {
+  drop_text, enter, logged, open_season, open_sorted, open_with, possession_fields, totals,
+}
 
 with test_tabs
-
-// Each field that takes possessions: what opens it, its label, and the button that saves it.
-const possession_fields: List<(Text, Text, Text)> = [
-  ("Add a possession", "Add a possession", "Shot"),
-  ("Correct possession 1", "Possession 1", "Save possession 1"),
-  ("Edit as text", "All possessions", "Save"),
-]
 
 test "the first visit shows the sample's web" {
   tab = open_tab("/")
@@ -77,9 +72,8 @@ test "the keyboard leads from each field to the button that saves it" {
 
 test "the browser asks before leaving just when some possession isn't saved" {
   (opener, field, button) = each(possession_fields)
-  (is_entered, is_full) = each((false, false), (true, false), (true, true))
+  is_entered = each(false, true)
   tab = open_with("4 8 shot")
-  tab.set_storage_full(is_full)
   tab.click(opener)
   tab.type(field, "7 9 shot")
   if is_entered { tab.click(button) }

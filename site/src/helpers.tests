@@ -72,6 +72,13 @@ pub fn save_elsewhere(
   tab.store(:unsent, "season", text, is_heard: is_heard)
 }
 
+// Each field that takes possessions: what opens it, its label, and the button that saves it.
+pub const possession_fields: List<(Text, Text, Text)> = [
+  ("Add a possession", "Add a possession", "Shot"),
+  ("Correct possession 1", "Possession 1", "Save possession 1"),
+  ("Edit as text", "All possessions", "Save"),
+]
+
 pub fn enter(tab: BrowserTab, line: Str) {
   tab.type("Add a possession", line)
   tab.press("enter")

@@ -99,13 +99,3 @@ test "a new match has the layout of its own tab's match, and Undo goes back to t
   tab.click("Undo")
   expect shown(tab) == "Rovers: 1 1 0 0"
 }
-
-test "a tab can start and open matches while the browser's storage is full" {
-  tab = open_with("4 8 shot")
-  tab.set_storage_full(true)
-  start_match(tab, "City")
-  enter(tab, "7 9 goal")
-  expect shown(tab) == "City: 1 1 1 1"
-  switch_match(tab, "Rovers")
-  expect shown(tab) == "Rovers: 1 1 1 0"
-}

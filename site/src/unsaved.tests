@@ -1,9 +1,10 @@
-// What a tab couldn't save goes with its next change, beside what other tabs saved meanwhile.
+// Every test of full storage. What a tab couldn't save goes with its next change, beside what other
+// tabs saved meanwhile.
 import random
 import test_tabs { BrowserTab, css, open_tab, role }
 import ./helpers {
-  change_number, delete_match, enter, logged, open_menu, open_with, rovers_with, save_elsewhere,
-  shown, start_match, stored_season, switch_match, toggle_tick,
+  change_number, delete_match, enter, logged, open_menu, open_with, possession_fields, rovers_with,
+  save_elsewhere, shown, start_match, stored_season, switch_match, toggle_tick,
 }
 import ./rules/notation
 import ./rules/season { Match }
@@ -32,6 +33,58 @@ fn says_unsaved(tab: BrowserTab) -> Bool {
 fn saved_matches(tab: BrowserTab) -> List<Text> {
   stored_season(tab).matches
     .map(listed => "{listed.name}: {listed.possessions.map(notation.write).join(", ")}")
+}
+
+test "a possession that can't be saved brings a warning, and is saved with the next" {
+  tab = open_with("")
+  tab.set_storage_full(true)
+  enter(tab, "4 8 loss")
+  expect tab.has_text(role(:alert), "couldn’t be saved")
+  tab.set_storage_full(false)
+  enter(tab, "7 9 goal")
+  tab.reload()
+  expect logged(tab) == ["7 9 goal", "4 8 loss"]
+}
+
+test "catching up keeps what a full browser couldn't save" {
+  tab = open_with("")
+  tab.set_storage_full(each(true, false))
+  enter(tab, "1 loss")
+  tab.set_storage_full(true)
+  enter(tab, "2 loss")
+  enter(tab, "3 loss")
+  tab.click("Undo")
+  expect logged(tab) == ["2 loss", "1 loss"]
+}
+
+test "a tab can start and open matches while the browser's storage is full" {
+  tab = open_with("4 8 shot")
+  tab.set_storage_full(true)
+  start_match(tab, "City")
+  enter(tab, "7 9 goal")
+  expect shown(tab) == "City: 1 1 1 1"
+  switch_match(tab, "Rovers")
+  expect shown(tab) == "Rovers: 1 1 1 0"
+}
+
+test "a change that a full browser can't save is kept, and the browser asks before it's lost" {
+  tab = open_with("4 14 shot")
+  tab.set_storage_full(true)
+  change_number(tab, 14, "7")
+  expect logged(tab) == ["4 7 shot"]
+  tab.reload()
+  expect tab.browser_messages() == ["Leave site?"] and logged(tab) == ["4 14 shot"]
+}
+
+test "the browser asks before a possession from any field is lost to full storage" {
+  (opener, field, button) = each(possession_fields)
+  tab = open_with("4 8 shot")
+  tab.set_storage_full(true)
+  tab.click(opener)
+  tab.type(field, "7 9 shot")
+  tab.click(button)
+  tab.reload()
+  expect tab.browser_messages().has("Leave site?") and logged(tab) == ["4 8 shot"]
 }
 
 test "the next change saves what the tab hadn't, though another has opened or deleted a match" {

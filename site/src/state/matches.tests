@@ -106,14 +106,3 @@ test "a tab that hasn't heard of its match's deletion adds to no other, and says
     "Your open match is gone, probably deleted in another tab, so “United” was opened."
   ) == (step != "add")
 }
-
-test "catching up keeps what a full browser couldn't save" {
-  tab = open_with("")
-  tab.set_storage_full(each(true, false))
-  enter(tab, "1 loss")
-  tab.set_storage_full(true)
-  enter(tab, "2 loss")
-  enter(tab, "3 loss")
-  tab.click("Undo")
-  expect logged(tab) == ["2 loss", "1 loss"]
-}

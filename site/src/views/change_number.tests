@@ -224,15 +224,6 @@ test "the change goes by a save that this tab hasn't heard of" {
   expect lines(tab) == expected
 }
 
-test "a change that a full browser can't save is kept, and the browser asks before it's lost" {
-  tab = open_with("4 14 shot")
-  tab.set_storage_full(true)
-  change_number(tab, 14, "7")
-  expect lines(tab) == "4 7 shot"
-  tab.reload()
-  expect tab.browser_messages() == ["Leave site?"] and lines(tab) == "4 14 shot"
-}
-
 test "places stay with their numbers, and a half-typed possession stays as it was typed" {
   set_time_limit(120s)
   tab = open_with(rovers)

@@ -76,17 +76,6 @@ test "Undo takes back the last 100 changes" {
   expect logged(tab) == ["9 shot"] and tab.is_disabled("Undo")
 }
 
-test "a possession that can't be saved brings a warning, and is saved with the next" {
-  tab = open_with("")
-  tab.set_storage_full(true)
-  enter(tab, "4 8 loss")
-  expect tab.has_text(role(:alert), "couldn’t be saved")
-  tab.set_storage_full(false)
-  enter(tab, "7 9 goal")
-  tab.reload()
-  expect logged(tab) == ["7 9 goal", "4 8 loss"]
-}
-
 test "Undo can't erase what another tab added" {
   (first, second) = (open_with(""), open_tab("/"))
   enter(first, "4 8 loss")
