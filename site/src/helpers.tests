@@ -42,15 +42,21 @@ pub const four_matches: List<(Text, Text)> = [
   ("Friendly", ""),
 ]
 
-// Saves the sample and then these matches, and goes to the season from the newest.
-pub fn open_season(played: [(Text, Text)] = four_matches, on_phone: Bool = false) -> BrowserTab {
+pub const rovers_and_city: List<(Text, Text)> = [("Rovers", "4 8 shot"), ("City", "7 9 loss")]
+
+// Saves the sample and then these matches, and opens the newest.
+pub fn open_matches(played: [(Text, Text)], on_phone: Bool = false) -> BrowserTab {
   var saved = Season.with_sample()
   for (name, lines) in played {
     saved.apply(saved.open_match().id, :start(name))
     saved.apply(saved.open_match().id, :rewrite(notation.parse_lines(lines)))
   }
 
-  tab = open_stored(json.encode(saved), on_phone)
+  open_stored(json.encode(saved), on_phone)
+}
+
+pub fn open_season(played: [(Text, Text)] = four_matches, on_phone: Bool = false) -> BrowserTab {
+  tab = open_matches(played, on_phone: on_phone)
   switch_match(tab, "Season")
   tab
 }
@@ -144,6 +150,9 @@ pub fn sparks(tab: BrowserTab, link: Str) -> Text? {
 }
 
 pub fn logged(tab: BrowserTab) -> List<Text> { tab.texts(css(".log .chain")) }
+
+// The number of the player who's chosen, if anyone is.
+pub fn chosen(tab: BrowserTab) -> List<Text> { tab.texts(css(".player[aria-pressed=true]")) }
 
 // Each row of a table such as ".links", with spaces between its cells.
 pub fn table_rows(tab: BrowserTab, selector: Str, columns: Int) -> List<Text> {

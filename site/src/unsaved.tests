@@ -120,6 +120,38 @@ test "it keeps what the other tab added, and the two then follow each other" {
   expect shown(first) == "City: 5 5 2 1"
 }
 
+test "a number that another tab changes isn't changed in an unsaved possession, and makes no copy" {
+  set_time_limit(120s)
+  (first, second) = open_two()
+  while_full(first, () => enter(first, "7 4 s"))
+  change_number(second, 7, "6")
+  enter(first, "5 6 l")
+  for tab in [first, second] {
+    expect logged(tab).reversed() == ["6 9 loss", "7 4 shot", "5 6 loss"]
+    expect shown(tab) == "City: 3 3 1 0" and not says_unsaved(tab)
+  }
+
+  expect saved_matches(first) == ["Rovers: 4 8 shot", "City: 6 9 loss, 7 4 shot, 5 6 loss"]
+}
+
+test "a match that was started while storage was full is saved beside what another tab added" {
+  set_time_limit(120s)
+  (first, second) = open_two()
+  while_full(first, () => {
+    start_match(first, "Cup")
+    enter(first, "3 4 s")
+  })
+
+  enter(second, "2 3 l")
+  enter(first, "5 6 g")
+  first.reload()
+  expect shown(first) == "Cup: 2 2 2 1" and logged(first).reversed() == ["3 4 shot", "5 6 goal"]
+  expect saved_matches(first)
+    == ["Rovers: 4 8 shot", "City: 7 9 loss, 2 3 loss", "Cup: 3 4 shot, 5 6 goal"]
+  switch_match(first, "Season")
+  expect shown(first) == "Season: 5 5 3 1"
+}
+
 test "while storage stays full, the page keeps saying so, and the browser asks before it's left" {
   set_time_limit(120s)
   (first, _) = open_two()

@@ -1,6 +1,6 @@
 import test_tabs { BrowserTab, css, open_tab, role, wait }
 import ../helpers {
-  change_number, delete_match, enter, links, logged, match_of, open_season, open_with,
+  change_number, chosen, delete_match, enter, links, logged, match_of, open_season, open_with,
   save_elsewhere, shown, sparks, spot, start_match, switch_match, totals, type_number,
 }
 
@@ -18,7 +18,6 @@ fn open_city(on_phone: Bool = false) -> BrowserTab {
 }
 
 fn lines(tab: BrowserTab) -> Text { logged(tab).reversed().join("\n") }
-fn chosen(tab: BrowserTab) -> List<Text> { tab.texts(css(".player[aria-pressed=true]")) }
 
 fn is_refused(tab: BrowserTab, reason: Str) -> Bool {
   tab.texts(css("dialog [role=alert]")) == ["Nothing was changed. {reason}"]

@@ -1,6 +1,7 @@
 import test_tabs { css, open_tab, role }
 import ../helpers {
-  delete_match, enter, logged, open_with, sparks, start_match, switch_match, totals,
+  delete_match, enter, logged, open_matches, open_with, rovers_and_city, sparks, start_match,
+  switch_match, totals,
 }
 
 with test_tabs
@@ -59,6 +60,15 @@ test "nor does it land on the same possession in the match that opens when its o
   switch_match(second, "City")
   delete_match(second)
   expect logged(first) == ["4 8 shot"] and first.count(css(".log input")) == 0
+}
+
+test "a half-made correction is dropped by a look at the season" {
+  tab = open_matches(rovers_and_city)
+  tab.click("Correct possession 1")
+  tab.type("Possession 1", "1 2 g")
+  for name in ["Season", "City"] { switch_match(tab, name) }
+  expect not tab.is_visible("Possession 1") and logged(tab) == ["7 9 loss"]
+  expect tab.is_disabled("Undo")
 }
 
 test "a correction that changes nothing leaves nothing to undo" {

@@ -1,7 +1,7 @@
 import test_tabs { BrowserTab, css, open_tab, role }
 import ../helpers {
-  enter, logged, open_season, save_elsewhere, shown, start_match, stored_season, switch_match,
-  toggle_tick,
+  delete_match, enter, logged, open_season, rovers_and_city, save_elsewhere, shown, start_match,
+  stored_season, switch_match, toggle_tick,
 }
 import ../rules/notation
 
@@ -71,6 +71,17 @@ test "undoing a tick ticks the box again" {
   for name in ["United", "City"] { toggle_tick(tab, name) }
   tab.click("Undo")
   expect shown(tab) == "Season: 7 14 3 1" and ticked(tab) == ["Rovers", "City", "Friendly"]
+}
+
+test "an unticked match is still unticked when its deletion is undone" {
+  tab = open_season(rovers_and_city)
+  toggle_tick(tab, "Rovers")
+  tab.click("Open Rovers")
+  delete_match(tab)
+  tab.click("Undo")
+  expect shown(tab) == "Rovers: 1 1 1 0" and logged(tab) == ["4 8 shot"]
+  switch_match(tab, "Season")
+  expect ticked(tab) == ["City"] and shown(tab) == "Season: 1 1 0 0"
 }
 
 test "tabs share their ticks, which don't affect the match that a new tab opens" {

@@ -1,5 +1,7 @@
-import test_tabs { open_tab, role }
-import ../helpers { enter, logged, open_with, start_match, switch_match, totals }
+import test_tabs { css, open_tab, role }
+import ../helpers {
+  chosen, enter, logged, open_matches, open_with, start_match, switch_match, totals,
+}
 
 with test_tabs
 
@@ -76,4 +78,16 @@ test "the question before a deletion names the match that goes" {
   tab.click("Delete")
   tab.click("Match: {spared}")
   expect tab.texts(role(:menuitemradio)) == ["Season", spared]
+}
+
+test "opening a match lets the chosen player go, but only starting one ends the sorting" {
+  tab = open_matches([("Rovers", "4 8 4 shot\n7 9 7 loss"), ("City", "4 8 4 goal\n2 3 2 loss")])
+  tab.set_reduced_motion(true)
+  for button in ["Player 4", "Sort into shapes"] { tab.click(button) }
+  expect chosen(tab) == ["4"]
+  switch_match(tab, "Rovers")
+  expect chosen(tab).is_empty() and not tab.is_visible("Sort into shapes")
+  expect tab.texts(css(".shape .title")) == ["Return pass ×2 shot followed 50%"]
+  start_match(tab, "Cup")
+  expect tab.is_visible("Sort into shapes")
 }

@@ -1,7 +1,7 @@
 import test_tabs { BrowserTab, css, open_tab }
 import ../drawing/geometry { Point }
 import ../helpers {
-  change_number, delete_match, enter, logged, open_with, spot, start_match, switch_match,
+  change_number, chosen, delete_match, enter, logged, open_with, spot, start_match, switch_match,
   toggle_tick,
 }
 
@@ -136,6 +136,17 @@ test "a shaky tap chooses a player, and a longer slide only moves her" {
   expect tab.is_visible("Change number") == is_tap and (spot(tab, 4) == usual) == is_tap
   if not is_tap { tab.click("Undo") }
   expect spot(tab, 4) == usual and tab.is_disabled("Undo")
+}
+
+test "after a shaky tap, a mouse lets the player go, and the space bar chooses her again" {
+  tab = open_with("4 14 4 goal", on_phone: true)
+  tab.resize(360, 800)
+  touch_four(tab, [(8.0, 0.0)])
+  expect chosen(tab) == ["4"]
+  tab.click("Player 4")
+  expect chosen(tab).is_empty()
+  tab.press_in("Player 4", "space")
+  expect chosen(tab) == ["4"] and tab.is_disabled("Undo")
 }
 
 test "at any size, a finger taps just if it never goes over 10 pixels from where it landed" {

@@ -46,6 +46,15 @@ test "the card says what broke a tie" {
     .ends_with("Feed and return has as many extra shots, but this one takes fewer passes.")
 }
 
+test "a full tie goes to the shape that was played first, and a third is shown as 0.3" {
+  expect card(open_with("4 8 4 9 loss\n4 8 4 9 shot\n1 2 3 1 3 loss\n1 2 3 1 shot")) == [
+    "Signature move Return and release",
+    "A shot followed 1 of 2 times, or 50%, against 33% for other 3-pass shapes."
+      + " That’s 0.3 extra shots, beyond what their rate would give."
+      + " Triangle has as many extra shots, but this one was played first.",
+  ]
+}
+
 test "a narrow lead isn't shown as none" {
   tab = open_with("4 8 4 s\n1 2 3 s\n" + "4 8 4 l\n".repeat(13) + "1 2 3 l\n".repeat(14))
   expect card(tab)[1].contains("That’s less than 0.1 extra shots")

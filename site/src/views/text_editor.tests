@@ -1,5 +1,5 @@
 import test_tabs { open_tab, role }
-import ../helpers { enter, logged, open_with, start_match }
+import ../helpers { enter, logged, open_with, start_match, totals }
 
 with test_tabs
 
@@ -91,4 +91,13 @@ test "a reload asks before it throws away typed notes" {
   tab.type("All possessions", "1 2 loss")
   tab.reload()
   expect tab.browser_messages() == ["Leave site?"]
+}
+
+test "a score, a time with a comma and a spreadsheet's row number are all read as shirts" {
+  tab = open_with("")
+  tab.click("Edit as text")
+  tab.paste("All possessions", "1-0 4 8 shot\n12,30 4 8 shot\n3\t7 9\tx")
+  tab.click("Save")
+  expect logged(tab).reversed() == ["1 0 4 8 shot", "12 30 4 8 shot", "3 7 9 loss"]
+  expect totals(tab) == "3 8 2 0"
 }
