@@ -11,7 +11,7 @@ test "the first visit shows the sample's web" {
   expect tab.count(css(".player")) == 11
 }
 
-test "a save that breaks the season's rules is set aside, and not lost" {
+test "a save that breaks a rule is set aside, and not lost" {
   twins = `{"matches":[{"id":1,"name":"Rovers"},{"id":1,"name":"City"}],"open":0,"next_id":2}`
   tab = open_tab("/")
   tab.store(:unsent, "season", twins)

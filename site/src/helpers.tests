@@ -3,7 +3,7 @@ import json
 import test_tabs { BrowserTab, css, open_blank_tab, role }
 import ./drawing/geometry { Point }
 import ./rules/notation
-import ./rules/season { Match, Season }
+import ./rules/save { Match, Save }
 
 // Opens the page with one saved match, which has these lines.
 pub fn open_with(lines: Str, on_phone: Bool = false) -> BrowserTab {
@@ -18,14 +18,14 @@ pub fn match_of(id: Int, name: Str, lines: Str) -> Match {
 pub fn rovers_with(lines: Str) -> Match { match_of(7, "Rovers", lines) }
 
 // It goes where earlier versions saved, since a test can't write to :unsent before the page opens.
-fn open_stored(season: Str, on_phone: Bool) -> BrowserTab {
+fn open_stored(text: Str, on_phone: Bool) -> BrowserTab {
   tab = open_blank_tab()
   if on_phone {
     tab.resize(390, 800)
     tab.add_touch_screen()
   }
 
-  tab.store(:local, "season", season)
+  tab.store(:local, "season", text)
   tab.visit("/")
   tab
 }
@@ -46,10 +46,10 @@ pub const rovers_and_city: List<(Text, Text)> = [("Rovers", "4 8 shot"), ("City"
 
 // Saves the sample and then these matches, and opens the newest.
 pub fn open_matches(played: [(Text, Text)], on_phone: Bool = false) -> BrowserTab {
-  var saved = Season.with_sample()
+  var saved = Save.with_sample()
   for (name, lines) in played {
-    saved.apply(saved.open_match().id, :start(name))
-    saved.apply(saved.open_match().id, :rewrite(notation.parse_lines(lines)))
+    saved.apply(saved.last_used_match().id, :start(name))
+    saved.apply(saved.last_used_match().id, :rewrite(notation.parse_lines(lines)))
   }
 
   open_stored(json.encode(saved), on_phone)
@@ -61,8 +61,8 @@ pub fn open_season(played: [(Text, Text)] = four_matches, on_phone: Bool = false
   tab
 }
 
-pub fn stored_season(tab: BrowserTab) -> Season {
-  json.decode<Season>(tab.stored(:unsent, "season") else panic("nothing is saved"))
+pub fn stored_save(tab: BrowserTab) -> Save {
+  json.decode<Save>(tab.stored(:unsent, "season") else panic("nothing is saved"))
 }
 
 // Saves just these matches, as another tab would that had the one at `open` open. Unless

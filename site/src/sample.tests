@@ -4,7 +4,7 @@ import ./drawing/geometry { Point }
 import ./helpers { delete_match, enter, open_saved, spot, start_match, switch_match, totals }
 import ./rules/notation
 import ./rules/sample
-import ./rules/season { Match }
+import ./rules/save { Match }
 
 with test_tabs
 
@@ -113,7 +113,7 @@ test "a sample that an earlier version only laid out is still the sample" {
     id: 1,
     name: "Sample match",
     possessions: sample.possessions,
-    placements: [season.Placement { shirt: 4, x: 50, y: 60 }],
+    placements: [save.Placement { shirt: 4, x: 50, y: 60 }],
   })
 
   enter(tab, "4 8 4 shot")

@@ -7,7 +7,7 @@ import ./helpers {
 }
 import ./rules/notation
 import ./rules/sample
-import ./rules/season { Match }
+import ./rules/save { Match }
 
 with test_tabs
 

@@ -4,10 +4,10 @@ import random
 import test_tabs { BrowserTab, css, open_tab, role }
 import ./helpers {
   change_number, delete_match, enter, logged, open_menu, open_with, possession_fields, rovers_with,
-  save_elsewhere, shown, start_match, stored_season, switch_match, toggle_tick,
+  save_elsewhere, shown, start_match, stored_save, switch_match, toggle_tick,
 }
 import ./rules/notation
-import ./rules/season { Match }
+import ./rules/save { Match }
 
 with test_tabs
 
@@ -31,7 +31,7 @@ fn says_unsaved(tab: BrowserTab) -> Bool {
 
 // Each saved match's name and lines, such as "City: 7 9 loss, 5 6 loss".
 fn saved_matches(tab: BrowserTab) -> List<Text> {
-  stored_season(tab).matches
+  stored_save(tab).matches
     .map(listed => "{listed.name}: {listed.possessions.map(notation.write).join(", ")}")
 }
 
@@ -313,7 +313,7 @@ test "whatever two tabs do as storage fills and frees, a possession is saved or 
     }
 
     if not is_full { expect not says_unsaved(tabs[at]) }
-    saved = stored_season(tabs[at])
+    saved = stored_save(tabs[at])
     for entry in wanted {
       expect lines_in(saved.matches).has(entry.line) or says_unsaved(tabs[entry.tab])
     }

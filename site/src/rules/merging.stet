@@ -1,7 +1,7 @@
 // Brings together what a tab couldn't save and what other tabs have saved meanwhile. Throughout,
 // `base` is the saved version that both started from.
 import ./possession { Possession }
-import ./season { Match, Placement, Season }
+import ./save { Match, Placement, Save }
 
 // Each has the match's name.
 pub type Clash = copied(Text) | undeleted(Text)
@@ -79,52 +79,50 @@ fn joined_match(base: Match, unsaved: Match, saved: Match, possessions: [Possess
   both
 }
 
-spec fn holds(season: Season, id: Int, play: Possession) -> Bool {
-  season.find(id) is some(found) and found.possessions.has(play)
+spec fn holds(save: Save, id: Int, play: Possession) -> Bool {
+  save.find(id) is some(found) and found.possessions.has(play)
 }
 
 // What was entered in this version of a match is still in that match.
-spec fn stays(version: Match, base: Season, season: Season) -> Bool {
+spec fn stays(version: Match, base: Save, save: Save) -> Bool {
   every play in version.possessions {
-    holds(base, version.id, play) or holds(season, version.id, play)
+    holds(base, version.id, play) or holds(save, version.id, play)
   }
 }
 
-// Puts this tab's unsaved changes into `season`, which starts as what's saved now.
-pub fn merge(edit season: Season, base: Season, unsaved: Season) -> List<Clash> {
+// Puts this tab's unsaved changes into `save`, which starts as what's saved now.
+pub fn merge(edit save: Save, base: Save, unsaved: Save) -> List<Clash> {
   // No possession that either tab has entered is dropped, though this tab's may be in a copy.
-  claim every theirs in old season.matches { stays(theirs, base, season) }
+  claim every theirs in old save.matches { stays(theirs, base, save) }
   claim every mine in unsaved.matches {
-    stays(mine, base, season) or any kept in season.matches { kept.possessions == mine.possessions }
+    stays(mine, base, save) or any kept in save.matches { kept.possessions == mine.possessions }
   }
 
   var clashes = List<Clash>(), set_aside = List<Match>(), previous: Int? = none
   for at, mine in unsaved.matches {
-    invariant every theirs in old season.matches { stays(theirs, base, season) }
+    invariant every theirs in old save.matches { stays(theirs, base, save) }
     invariant every later in unsaved.matches[at..] {
-      season.find(later.id) == (old season).find(later.id)
+      save.find(later.id) == (old save).find(later.id)
     }
 
-    invariant every done in unsaved.matches[..at] {
-      stays(done, base, season) or set_aside.has(done)
-    }
+    invariant every done in unsaved.matches[..at] { stays(done, base, save) or set_aside.has(done) }
 
-    match (base.find(mine.id), season.find(mine.id)) {
-      (none, none) => season.put(mine, after: previous)
+    match (base.find(mine.id), save.find(mine.id)) {
+      (none, none) => save.put(mine, after: previous)
       (some(was), none) => {
         if mine.possessions == was.possessions { continue }
-        season.put(mine, after: previous)
+        save.put(mine, after: previous)
         clashes.push(:undeleted(mine.name))
       }
       (some(was), some(saved)) => {
         both = joined(was.possessions, mine.possessions, saved.possessions)
         if both is none { set_aside.push(mine) }
-        season.put(joined_match(was, mine, saved, both else saved.possessions))
+        save.put(joined_match(was, mine, saved, both else saved.possessions))
       }
 
       // It was deleted and has come back, as by Undo, so there's nothing earlier to compare with.
       (none, some(saved)) if only_adds(saved.possessions, mine.possessions) =>
-        season.put(Match { ..saved, possessions: mine.possessions })
+        save.put(Match { ..saved, possessions: mine.possessions })
       (none, some(_)) => set_aside.push(mine)
     }
 
@@ -132,30 +130,30 @@ pub fn merge(edit season: Season, base: Season, unsaved: Season) -> List<Clash> 
   }
 
   for was in base.matches {
-    invariant every theirs in old season.matches { stays(theirs, base, season) }
-    invariant every mine in unsaved.matches { stays(mine, base, season) or set_aside.has(mine) }
+    invariant every theirs in old save.matches { stays(theirs, base, save) }
+    invariant every mine in unsaved.matches { stays(mine, base, save) or set_aside.has(mine) }
 
     if unsaved.find(was.id) is not none { continue }
-    saved = season.find(was.id) else continue
+    saved = save.find(was.id) else continue
     if saved.possessions == was.possessions {
-      season.apply(was.id, :delete)
+      save.apply(was.id, :delete)
     } else {
       clashes.push(:undeleted(saved.name))
     }
   }
 
   for at, mine in set_aside {
-    invariant every theirs in old season.matches { stays(theirs, base, season) }
+    invariant every theirs in old save.matches { stays(theirs, base, save) }
     invariant every version in unsaved.matches {
-      stays(version, base, season) or set_aside.has(version)
+      stays(version, base, save) or set_aside.has(version)
     }
 
     invariant every done in set_aside[..at] {
-      any kept in season.matches { kept.possessions == done.possessions }
+      any kept in save.matches { kept.possessions == done.possessions }
     }
 
     name = name_of_copy(mine.name)
-    season.put(Match { ..mine, id: season.next_id, name, is_unticked: true }, after: mine.id)
+    save.put(Match { ..mine, id: save.next_id, name, is_unticked: true }, after: mine.id)
     clashes.push(:copied(mine.name))
   }
 

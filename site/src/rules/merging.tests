@@ -1,22 +1,22 @@
 import ./notation { parse, parse_lines }
-import ./season { Change }
+import ./save { Change }
 
 const rovers = 2
 const city = 3
 
-fn two_matches() -> Season {
-  var season = Season.with_sample()
+fn two_matches() -> Save {
+  var save = Save.with_sample()
   for (name, lines) in [("Rovers", "4 8 s"), ("City", "7 9 l\n1 2 l")] {
-    season.apply(1, :start(name))
-    season.apply(season.open_match().id, :rewrite(parse_lines(lines)))
+    save.apply(1, :start(name))
+    save.apply(save.last_used_match().id, :rewrite(parse_lines(lines)))
   }
 
-  season.apply(city, :place(Placement { shirt: 7, x: 50, y: 50 }))
-  season
+  save.apply(city, :place(Placement { shirt: 7, x: 50, y: 50 }))
+  save
 }
 
 // Each tab makes its changes to City. As on the page, the one that can't save skips some ids.
-fn merged(here: [Change], there: [Change]) -> (Season, List<Clash>) {
+fn merged(here: [Change], there: [Change]) -> (Save, List<Clash>) {
   var unsaved = two_matches(), saved = two_matches()
   unsaved.skip_ids(1000)
   for change in here { unsaved.apply(city, change) }
@@ -27,9 +27,9 @@ fn merged(here: [Change], there: [Change]) -> (Season, List<Clash>) {
 
 // Checks the matches that come after Rovers.
 fn expect_merge(here: [Change], there: [Change], expected: Str, clashes: [Clash] = []) {
-  (season, found) = merged(here, there)
-  expect season.matches[..2] == two_matches().matches[..2] and found == clashes
-  expect season.matches[2..]
+  (save, found) = merged(here, there)
+  expect save.matches[..2] == two_matches().matches[..2] and found == clashes
+  expect save.matches[2..]
       .map(listed => "{listed.name}: {listed.possessions.map(notation.write).join(", ")}")
       .join("; ")
     == expected
@@ -80,8 +80,8 @@ test "matches that each tab started are all kept, this tab's first" {
 test "a name or a place goes by the tab that changed it, or by what's saved if both did" {
   expect_merge([:rename("Town")], [add("3 s")], "Town: 7 9 loss, 1 2 loss, 3 shot")
   expect_merge([:rename("Town")], [:rename("Cup")], "Cup: 7 9 loss, 1 2 loss")
-  (season, _) = merged([move(7, 60), move(9, 70), move(1, 80)], [move(1, 90), move(2, 99)])
-  expect season.matches[2].placements.map(place => (place.shirt, place.x))
+  (save, _) = merged([move(7, 60), move(9, 70), move(1, 80)], [move(1, 90), move(2, 99)])
+  expect save.matches[2].placements.map(place => (place.shirt, place.x))
     == [(7, 60), (9, 70), (1, 90), (2, 99)]
 }
 
@@ -105,16 +105,16 @@ test "if only one tab changed anything, its version is the result" (changes: Lis
   var alone = two_matches()
   if is_here { alone.skip_ids(1000) }
   for change in changes { alone.apply(city, change) }
-  (season, clashes) = if is_here { merged(changes, []) } else { merged([], changes) }
-  expect season.matches == alone.matches and clashes.is_empty()
+  (save, clashes) = if is_here { merged(changes, []) } else { merged([], changes) }
+  expect save.matches == alone.matches and clashes.is_empty()
 }
 
 test "no possession that either tab entered is lost, and none is made up" (
   here: List<Change>,
   there: List<Change>,
 ) {
-  (season, _) = merged(here, there)
-  kept = season.matches.flat_map(listed => listed.possessions)
+  (save, _) = merged(here, there)
+  kept = save.matches.flat_map(listed => listed.possessions)
   [before, mine, theirs] = [two_matches(), merged(here, []).0, merged([], there).0].map(
     version => version.matches.flat_map(listed => listed.possessions)
   ) else panic("there are three")

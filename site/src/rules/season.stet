@@ -1,459 +1,119 @@
-// All that's saved: the coach's matches, and the open one, which is the last that any tab opened or
-// changed.
-import json { Json }
-import ./possession { Possession, Shirt }
-import ./renumbering { are_linked, is_renumbered, renumbered }
-import ./sample
+// The season is its matches laid end to end, so every rule for one match holds for it too.
+import ./combination { find_all, times_among, times_in }
+import ./possession { Possession }
+import ./save { Match, Placement }
+import ./shape { Shape }
 import ./totals { totals_of }
+import ./web { Link, times_played, weave, weight }
 
-const default_name = "My match"
+pub fn possessions_in(matches: [Match]) -> List<Possession> {
+  claim result.size == matches.sum(listed => listed.possessions.size)
 
-// Where the coach has put a player, in the units of the pitch's drawing.
-pub data Placement { shirt: Shirt, x: Int, y: Int }
-
-pub data Match {
-  key id: Int,
-  name: Text,
-  possessions: List<Possession> = [],
-  placements: List<Placement> = [],
-  // The coach has changed their own match back into a copy of the sample. It's optional so that
-  // every other match is saved just as earlier versions saved it.
-  is_lookalike: Bool? = none,
-  // The coach has left it out of the season. It's optional for the same reason.
-  is_unticked: Bool? = none,
+  matches.flat_map(listed => listed.possessions)
 }
 
-pub type Season { pub readonly matches: List<Match>, open: Int, pub readonly next_id: Int }
-  where 0 <= open < matches.size
-  // No two matches have one id, and the next one can't get an id that's in use.
-  // allow(slow-guard): each match is started by hand, so there are hundreds at most.
-  claim every i in 0..@matches.size {
-    every j in 0..i { @matches[i].id != @matches[j].id }
-  }
-  claim every listed in @matches { listed.id < @next_id }
-
-pub Placement is Json
-pub Match is Json
-pub Season is Json
-
-pub fn Season.with_sample() -> Season {
-  first = Match { id: sample.id, name: sample.name, possessions: sample.possessions }
-  Season { matches: [first], open: 0, next_id: 2 }
+proof fn sum_splits(matches: [Match], f: fn(Possession) -> Int) {
+  claim matches.flat_map(listed => listed.possessions).sum(f)
+    == matches.sum(listed => listed.possessions.sum(f))
 }
 
-// Earlier versions let the coach change the sample, which made it a match of their own.
-pub fn Match.is_sample(self) -> Bool {
-  @id == sample.id
-    and @name == sample.name
-    and @possessions == sample.possessions
-    and @is_lookalike != true
+proof fn count_splits(matches: [Match], f: fn(Possession) -> Bool) {
+  claim matches.flat_map(listed => listed.possessions).count(f)
+    == matches.sum(listed => listed.possessions.count(f))
 }
 
-pub fn Match.is_ticked(self) -> Bool { @is_unticked != true }
-
-pub fn Match.is_same_but_for_tick(self, other: Match) -> Bool {
-  Match { ..self, is_unticked: other.is_unticked } == other
-}
-
-// The matches that the season lists, oldest first.
-pub fn Season.own_matches(self) -> List<Match> {
-  claim result == @matches.filter(listed => not listed.is_sample())
-
-  @matches.filter(listed => not listed.is_sample())
-}
-
-// The matches that the season counts, oldest first.
-pub fn Season.ticked_matches(self) -> List<Match> {
-  claim result == @matches.filter(listed => listed.is_unticked != true and not listed.is_sample())
-
-  // No match is counted twice.
-  claim result.all_distinct(listed => listed.id)
-
-  @matches.filter(listed => listed.is_ticked() and not listed.is_sample())
-}
-
-pub fn Season.open_match(self) -> Match {
-  // A new tab shows the match that the other claims call open.
-  claim result == @matches[@open]
-
-  @matches[@open]
-}
-
-pub fn Season.find(self, id: Int) -> Match? {
-  claim every listed in @matches { listed.id != id or result == listed }
-  claim if result is some(found) { found.id == id and @matches.has(found) }
-
-  @matches.first_where(listed => listed.id == id)
-}
-
-// `kept` is the id of the match that a tab had open, or none for a new tab.
-pub fn Season.match_to_show(self, kept: Int?) -> Match {
-  // A tab keeps its match for as long as that's there, whatever else has changed.
-  claim every listed in @matches { listed.id != kept or result == listed }
-  claim if not @matches.any(listed => listed.id == kept) {
-    result == @matches[if kept is none { @open } else { @matches.size - 1 }]
+// The season's count for any link, shape or total is exactly the sum over its matches. Each of
+// these only requires that counting a match doesn't run out of room.
+pub proof fn links_add_up(matches: [Match], link: Link) {
+  require every listed in matches { weave(listed.possessions) returns _ }
+  claim if weave(possessions_in(matches)) returns web {
+    weight(web, link) == matches.sum(listed => weight(weave(listed.possessions), link))
   }
 
-  id = kept else return @open_match()
-  @matches[@matches.find_where(listed => listed.id == id) else (@matches.size - 1)]
+  sum_splits(matches, play => times_played(link, play.shirts))
 }
 
-// A change that names a possession also says what the person saw there.
-pub type Change =
-  | add(Possession)
-  | correct(index: Int, seen: Possession, corrected: Possession)
-  | remove(index: Int, seen: Possession)
-  | rewrite(List<Possession>)
-  | renumber(from: Shirt, to: Shirt)
-  | place(Placement)
-  | rename(Text)
-  | start(Text)
-  | delete
-
-// The match at `index` is open, and it's the only one that may differ. It keeps its id and tick.
-spec fn changes_only(index: Int, was: Season, now: Season) -> Bool {
-  now.open == index
-    and now.next_id == was.next_id
-    and now.matches.size == was.matches.size
-    and now.matches[index].id == was.matches[index].id
-    and now.matches[index].is_unticked == was.matches[index].is_unticked
-    and every i in 0..was.matches.size { i == index or now.matches[i] == was.matches[i] }
-}
-
-// The match at `index` now has these possessions, and nothing else differs in any match.
-spec fn sets_possessions(index: Int, possessions: [Possession], was: Season, now: Season) -> Bool {
-  changes_only(index, was, now)
-    and now.matches[index].possessions == possessions
-    and now.matches[index].name == was.matches[index].name
-    and now.matches[index].placements == was.matches[index].placements
-}
-
-// There's one more match, which is open, and has the players where the last open one had them.
-spec fn adds_match(name: Str, possessions: [Possession], was: Season, now: Season) -> Bool {
-  added = now.matches[now.open]
-  now.open == was.matches.size
-    and now.matches == was.matches + [added]
-    and added.is_ticked()
-    and added.name == name
-    and added.possessions == possessions
-    and added.placements == was.matches[was.open].placements
-}
-
-// The others stay, in order. The open one stays open, or gives way to the newest that's left. An
-// only match gives way to an empty one.
-spec fn deletes_match(index: Int, was: Season, now: Season) -> Bool {
-  require 0 <= index < was.matches.size
-
-  if was.matches.size == 1 {
-    return now.matches.size == 1
-      and now.matches[0].id != was.matches[0].id
-      and now.matches[0].possessions.is_empty()
-      and now.matches[0].is_ticked()
+pub proof fn shapes_add_up(matches: [Match], shape: Shape, shots_only: Bool) {
+  require every listed in matches { find_all(listed.possessions) returns _ }
+  claim if find_all(possessions_in(matches)) returns all {
+    times_among(all, shape, shots_only)
+      == matches.sum(listed => times_among(find_all(listed.possessions), shape, shots_only))
   }
 
-  now.matches == was.matches.without(index)
-    and now.matches[now.open]
-      == if index == was.open { now.matches.last() } else { was.matches[was.open] }
-}
-
-spec fn does_just(id: Int, change: Change, was: Season, now: Season) -> Bool {
-  index = was.matches.find_where(listed => listed.id == id)
-    else return does_without_its_match(id, change, was, now)
-  (before, after) = (was.matches[index], now.matches[now.open])
-  if before.is_sample() and change is not (:place(_) | :start(_) | :delete) {
-    return does_without_its_match(id, change, was, now)
-  }
-
-  played = before.possessions
-  match change {
-    :add(possession) => sets_possessions(index, played + [possession], was, now)
-    :correct(at, seen, corrected) if played.get(at) == seen =>
-      sets_possessions(index, played.with_item_at(at, corrected), was, now)
-    :remove(at, seen) if played.get(at) == seen =>
-      sets_possessions(index, played.without(at), was, now)
-    :correct(_, _, _) | :remove(_, _) => sets_possessions(index, played, was, now)
-    :rewrite(possessions) => sets_possessions(index, possessions, was, now)
-    :renumber(from, to) if played.any(play => are_linked(play, from, to)) =>
-      sets_possessions(index, played, was, now)
-    :renumber(from, to) => sets_possessions(index, after.possessions, was, now)
-      and is_renumbered(played, after.possessions, from, to)
-    :place(placement) => changes_only(index, was, now)
-      and after == Match { ..before, placements: after.placements }
-      and after.placements
-        == before.placements.filter(other => other.shirt != placement.shirt) + [placement]
-    :rename(name) => changes_only(index, was, now)
-      and after == Match { ..before, name, is_lookalike: after.is_lookalike }
-    :start(name) => adds_match(name, [], was, now)
-    :delete => deletes_match(index, was, now)
-  }
-}
-
-// If the match is the sample, or another tab has deleted it, new possessions go into a new one.
-spec fn does_without_its_match(id: Int, change: Change, was: Season, now: Season) -> Bool {
-  match change {
-    :add(possession) => adds_match(default_name, [possession], was, now)
-    :rewrite(possessions) if id != sample.id or possessions.size > 0 =>
-      adds_match(default_name, possessions, was, now)
-    :start(name) => adds_match(name, [], was, now)
-    else => now == was
-  }
-}
-
-// `id` is the match that the coach was looking at. Another tab may have opened a different one.
-pub fn Season.apply(edit self, id: Int, change: Change) {
-  // A change does what it says, and leaves every other possession and match as it was.
-  claim does_just(id, change, old self, self)
-
-  // The coach never loses anything from a match that they weren't changing.
-  claim every listed in old @matches { listed.id == id or @matches.has(listed) }
-
-  // Changing a number never starts a match, changes one's totals or moves a saved place.
-  claim if change is :renumber(_, _) {
-    @matches.size == old @matches.size and every i, was in old @matches {
-      totals_of(@matches[i].possessions) == totals_of(was.possessions)
-        and @matches[i].placements == was.placements
-    }
-  }
-
-  // A new match never gets an id that has been given out before.
-  claim @next_id >= old @next_id
-  claim every now in @matches {
-    now.id >= old @next_id or (old @matches).any(was => was.id == now.id)
-  }
-
-  // Nothing is ever counted along with the sample's possessions, and it keeps its name. Nor does a
-  // coach's match ever turn into the sample.
-  claim every was in old @matches {
-    every now in @matches { now.id != was.id or now.is_sample() == was.is_sample() }
-  }
-
-  if change is not (:start(_) | :delete) {
-    if @matches.any(listed => listed.id == id and (change is :place(_) or not listed.is_sample())) {
-      @switch_to(id)
-    } else {
-      match change {
-        :rewrite([]) if id == sample.id => return
-        :add(_) | :rewrite(_) => @start(default_name)
-        else => return
-      }
-    }
-  }
-
-  match change {
-    :add(possession) => @matches[@open].possessions.push(possession)
-    :correct(index, seen, corrected) => {
-      if @still_has(index, seen) { @matches[@open].possessions[index] = corrected }
-    }
-    :remove(index, seen) => {
-      if @still_has(index, seen) { _ = @matches[@open].possessions.remove(index) }
-    }
-    :rewrite(possessions) => @matches[@open].possessions = possessions
-    :renumber(from, to) =>
-      @matches[@open].possessions = renumbered(@matches[@open].possessions, from, to)
-    :place(placement) => {
-      @matches[@open].placements.retain(other => other.shirt != placement.shirt)
-      @matches[@open].placements.push(placement)
-    }
-    :rename(name) => @matches[@open].name = name
-    :start(name) => @start(name)
-    :delete => @delete(id)
-  }
-
-  if change is not (:place(_) | :start(_) | :delete) and @matches[@open].is_sample() {
-    @matches[@open].is_lookalike = true
-  }
-}
-
-// Another tab may have put a different possession at the index, which has to be left alone.
-fn Season.still_has(self, index: Int, seen: Possession) -> Bool {
-  @matches[@open].possessions.get(index) == seen
-}
-
-// It's usually the same team, so the players start where the coach last had them.
-fn Season.start(edit self, name: Str) {
-  placements = copy @matches[@open].placements
-  @matches.push(Match { id: @next_id, name, placements, is_unticked: none })
-  @next_id += 1
-  @open = @matches.size - 1
-}
-
-// There's always a match to type into, so deleting the last one starts another.
-fn Season.delete(edit self, id: Int) {
-  index = @matches.find_where(listed => listed.id == id) else return
-  open_id = @matches[@open].id
-  if @matches.size == 1 { @start(default_name) }
-  @open = @matches.size - 2
-  _ = @matches.remove(index)
-
-  // If a different match was open, it stays open.
-  @switch_to(open_id)
-}
-
-pub fn Season.switch_to(edit self, id: Int) {
-  claim @matches == old @matches and @next_id == old @next_id
-  claim if @matches.any(listed => listed.id == id) {
-    @matches[@open].id == id
-  } else {
-    @open == old @open
-  }
-
-  @open = @matches.find_where(listed => listed.id == id) else @open
-}
-
-// Unlike a change, this doesn't open its match.
-pub fn Season.tick(edit self, id: Int, is_ticked: Bool) {
-  claim @open == old @open and @next_id == old @next_id and @matches.size == old @matches.size
-  claim every i, was in old @matches {
-    if was.id == id { @matches[i].is_ticked() == is_ticked } else { @matches[i] == was }
-  }
-
-  // A tick never alters a possession, or anything else in a match.
-  claim every i, was in old @matches {
-    @matches[i] == Match { ..was, is_unticked: @matches[i].is_unticked }
-  }
-
-  index = @matches.find_where(listed => listed.id == id) else return
-  @matches[index].is_unticked = if is_ticked { none } else { true }
-}
-
-// Replaces the match that has this one's id. If there's none, it goes in after the match whose id
-// is `after`, or else first. The open match stays open.
-pub fn Season.put(edit self, version: Match, after: Int? = none) {
-  // It's there, every other match is as it was, and there's nothing else.
-  claim every id: Int {
-    @find(id) == if id == version.id { some(version) } else { (old self).find(id) }
-  }
-
-  if @matches.find_where(listed => listed.id == version.id) is some(index) {
-    @matches[index] = version
-    return
-  }
-
-  position = (@matches.find_where(listed => listed.id == after) else -1) + 1
-  @next_id = max(@next_id, version.id + 1)
-  @matches.insert(position, version)
-  if position <= @open { @open += 1 }
-}
-
-// Leaves this many ids for other tabs to give out.
-pub fn Season.skip_ids(edit self, count: Size) { @next_id += count }
-
-// Whether the step between this and another version was a tick or an untick.
-pub fn Season.is_a_tick_away(self, version: Season) -> Bool {
-  claim result
-    == (@matches != version.matches
-      and @matches.size == version.matches.size
-      and every i, listed in @matches {
-        version.matches[i] == Match { ..listed, is_unticked: version.matches[i].is_unticked }
-      })
-
-  if @matches.size != version.matches.size { return false }
-  for i, listed in @matches {
-    if not listed.is_same_but_for_tick(version.matches[i]) { return false }
-  }
-
-  @matches != version.matches
-}
-
-// Goes to another version of the season, for Undo or Redo.
-pub fn Season.restore(edit self, version: Season) {
-  claim @matches == version.matches
-
-  // No id is given out again, since another tab may still know a match by it.
-  claim @next_id >= old @next_id
-
-  // If that alters a match or brings one back, the coach is shown it. But a tick opens nothing.
-  claim if (old self).is_a_tick_away(version) {
-    @open == old @open
-  } else {
-    (every listed in @matches { (old @matches).has(listed) })
-      or not (old @matches).has(@matches[@open])
-  }
-
-  altered = version.matches.find_where(listed => not @matches.has(listed))
-  self = Season {
-    ..version,
-    open: if @is_a_tick_away(version) { @open } else { altered else version.open },
-    next_id: max(@next_id, version.next_id),
-  }
-}
-
-test "no changes leave two matches with one id, or none open" (changes: List<Change>) {
-  var season = Season.with_sample()
-  for change in changes {
-    season.apply(season.open_match().id, change)
-    expect season.matches.count(listed => listed.id == season.open_match().id) == 1
-  }
-}
-
-test "a change to a possession that's no longer there does nothing" {
-  var season = Season.with_sample()
-  season.apply(sample.id, :add(Possession { shirts: [4, 8], ending: :shot }))
-  (before, id) = (copy season, season.open_match().id)
-  stale = Possession { shirts: [77], ending: :loss }
-  index = each(0, 500)
-  season.apply(id, :remove(index, stale))
-  season.apply(id, :correct(index, stale, stale))
-  expect season == before
-}
-
-test "what's aimed at a match that Undo took back doesn't land in the next one" {
-  var season = Season.with_sample()
-  season.apply(sample.id, :start("City"))
-  city = season.open_match().id
-  season.restore(Season.with_sample())
-  season.apply(sample.id, :start("United"))
-  season.apply(city, :add(Possession { shirts: [7, 9], ending: :goal }))
-  expect season.open_match().name == "My match"
-}
-
-test "a number changes in the match that it's aimed at, and never in the sample" {
-  var season = Season.with_sample()
-  for name in ["Rovers", "City"] {
-    season.apply(sample.id, :start(name))
-    season.apply(season.open_match().id, :add(Possession { shirts: [4, 8], ending: :shot }))
-  }
-
-  for id in [sample.id, season.matches[1].id, 500] { season.apply(id, :renumber(4, 44)) }
-  expect season.matches[0].is_sample()
-  expect season.own_matches().map(listed => listed.possessions[0].shirts[0]) == [44, 4]
-}
-
-test "a match is counted until it's unticked, and the sample never is" {
-  var season = Season.with_sample()
-  for name in ["Rovers", "City", "United"] { season.apply(sample.id, :start(name)) }
-  season.tick(season.matches[2].id, false)
-  season.tick(sample.id, true)
-  expect season.own_matches().map(listed => listed.name) == ["Rovers", "City", "United"]
-  expect season.ticked_matches().map(listed => listed.name) == ["Rovers", "United"]
-}
-
-test "neither a tick nor undoing one changes which match is open" {
-  var season = Season.with_sample()
-  for name in ["Rovers", "City"] { season.apply(sample.id, :start(name)) }
-  before = copy season
-  season.tick(season.matches[1].id, false)
-  expect season.open_match().name == "City"
-  season.switch_to(sample.id)
-  season.restore(before)
-  expect season.open_match().is_sample() and season.matches == before.matches
-}
-
-test "what an earlier version of the page saved is still read, and written the same way" {
-  saved = `{"matches":[{"id":2,"name":"Rovers","possessions":[{"shirts":[4,8],"ending":"goal"}],`
-    + `"placements":[{"shirt":4,"x":50,"y":60}]},`
-    + `{"id":5,"name":"City","possessions":[],"placements":[]}],"open":1,"next_id":7}`
-  season = json.decode<Season>(saved)
-  expect season.open_match().name == "City" and json.encode(season) == saved
-  expect season.ticked_matches() == season.matches
-
-  // The proofs rest on these rules, so text that breaks one mustn't get in.
-  (good, bad) = each(
-    (`"id":5`, `"id":2`),
-    (`"next_id":7`, `"next_id":5`),
-    (`"open":1`, `"open":2`),
-    ("[4,8]", "[4,4]"),
-    ("[4,8]", "[]"),
+  sum_splits(matches, play => times_in(play, shape, shots_only))
+  sum_same(
+    matches,
+    listed => times_among(find_all(listed.possessions), shape, shots_only),
+    listed => listed.possessions.sum(play => times_in(play, shape, shots_only)),
   )
-  expect json.try_decode<Season>(saved.replace(good, bad)) is none
+}
+
+pub proof fn totals_add_up(matches: [Match]) {
+  require every listed in matches { totals_of(listed.possessions) returns _ }
+  claim if totals_of(possessions_in(matches)) returns all {
+    all.possessions == matches.sum(listed => totals_of(listed.possessions).possessions)
+      and all.passes == matches.sum(listed => totals_of(listed.possessions).passes)
+      and all.shots == matches.sum(listed => totals_of(listed.possessions).shots)
+      and all.goals == matches.sum(listed => totals_of(listed.possessions).goals)
+  }
+
+  sum_splits(matches, play => play.shirts.size - 1)
+  count_splits(matches, play => play.ending != :loss)
+  count_splits(matches, play => play.ending == :goal)
+  sum_same(matches, it => totals_of(it.possessions).possessions, it => it.possessions.size)
+  sum_same(
+    matches,
+    it => totals_of(it.possessions).passes,
+    it => it.possessions.sum(play => play.shirts.size - 1),
+  )
+  sum_same(
+    matches,
+    it => totals_of(it.possessions).shots,
+    it => it.possessions.count(play => play.ending != :loss),
+  )
+}
+
+// A later place overrides an earlier one, so a player ends up at the newest match's.
+pub fn placements_in(matches: [Match]) -> List<Placement> {
+  matches.flat_map(listed => listed.placements)
+}
+
+// A position among the matches, and a position among that one's possessions.
+pub data Source { match_at: Int, possession_at: Int }
+
+// Where one of `possessions_in(matches)` came from.
+pub fn source_of(possession: Int, matches: [Match]) -> Source? {
+  claim (result is none) == not (0 <= possession < matches.sum(listed => listed.possessions.size))
+  claim if result is some(source) {
+    0 <= source.match_at < matches.size
+      and 0 <= source.possession_at < matches[source.match_at].possessions.size
+      and possession
+        == matches[..source.match_at].sum(listed => listed.possessions.size) + source.possession_at
+  }
+
+  // An instance is never credited to some other possession.
+  claim if result is some(source) {
+    matches.flat_map(listed => listed.possessions).get(possession)
+      == matches[source.match_at].possessions.get(source.possession_at)
+  }
+
+  var earlier = 0
+  for match_at, listed in matches {
+    if earlier <= possession < earlier + listed.possessions.size {
+      return Source { match_at, possession_at: possession - earlier }
+    }
+
+    earlier += listed.possessions.size
+  }
+
+  none
+}
+
+test "a possession is traced to its match, past any that are empty" {
+  play = Possession { shirts: [4], ending: :loss }
+  matches =
+    [0, 2, 0, 1].map(size => Match { id: 7, name: "", possessions: [copy play].repeat(size) })
+  expect [-1, 0, 1, 2, 3].map(
+    at => source_of(at, matches).map(it => (it.match_at, it.possession_at))
+  ) == [none, (1, 0), (1, 1), (3, 0), none]
 }

@@ -2,7 +2,7 @@
 import ./combination { find_all, times_among, times_in }
 import ./possession { Possession }
 import ./row { Rate, rate_of }
-import ./season { Match }
+import ./save { Match }
 import ./shape { Shape }
 import ./totals { totals_of }
 

@@ -2,23 +2,23 @@
 import storage
 import extra/undo
 import widgets/toasts
-import ../rules/pool { possessions_in, source_of }
+import ../rules/season { possessions_in, source_of }
 import ../rules/possession { Shirt }
 import ../rules/renumbering { Refusal, count_changes }
-import ../rules/season { Change, Placement, Season }
+import ../rules/save { Change, Placement, Save }
 import ../rules/web { weave }
-import ./saving { saved_season }
+import ./saving { saved_matches }
 
 // Arrow keys that move one player in one match, with no other change between them.
 data Run { match_id: Int, shirt: Shirt }
 
-var history = undo.History<Season>.new(max_steps: 100)
+var history = undo.History<Save>.new(max_steps: 100)
 
 // The run, if any, that Undo's newest step is still taking in.
 var open_run: Run? = none
 
 // Undo mustn't erase what another tab has saved.
-live saved = saved_season(on.outside_change: forget_history())
+live saved = saved_matches(on.outside_change: forget_history())
 
 // The id of this tab's own match. It's only read through `found`, which is none in a new tab.
 live own_id = storage.slot("open_match", 0, area: :session, shows_notice: false)
@@ -46,15 +46,15 @@ pub live can_redo = @history.can_redo()
 
 task open_first_match {
   if @own_id.found is not none { return }
-  show_open_match()
+  show_last_used()
 
   // After a crash, the newest save is still on its way from the disk. In Chromium, this read
   // ends after that one.
   _ = await Storage.files("")
-  show_open_match()
+  show_last_used()
 }
 
-// This doesn't save the season, which would clear the Undo of the tab that deleted the match.
+// This doesn't save anything, which would clear the Undo of the tab that deleted the match.
 task replace_lost_match {
   run while @own_id.found is some(id) and id != @current.id
 
@@ -76,10 +76,10 @@ pub fn name_possession(index: Int) -> Text {
   if @shows_season { "{@counted[source.match_at].name}, {number}" } else { number }
 }
 
-fn show_open_match() { @own_id.set(@saved.value.open_match().id) }
+fn show_last_used() { @own_id.set(@saved.value.last_used_match().id) }
 
 pub fn open(id: Int) {
-  @saved.change(latest => latest.switch_to(id))
+  @saved.change(latest => latest.mark_used(id))
   @own_id.set(id)
   @is_in_season.set(false)
 }
@@ -102,20 +102,20 @@ pub fn apply_to(id: Int, change: Change, run: Run? = none) {
 
   shown = @current.id
   before = @saved.change(latest => {
-    last_opened = latest.open_match().id
+    last_opened = latest.last_used_match().id
 
     // A new match takes its layout from this tab's, and Undo comes back to this tab's.
-    latest.switch_to(shown)
+    latest.mark_used(shown)
     unchanged = copy latest
     latest.apply(id, change)
-    if latest == unchanged { latest.switch_to(last_opened) }
+    if latest == unchanged { latest.mark_used(last_opened) }
     unchanged
   })
 
   if @all == before.matches { return }
   if run is none or run != @open_run { @history.record(before) }
   @open_run = run
-  show_open_match()
+  show_last_used()
   @is_in_season.set(false)
   if @all.size > before.matches.size and change is not :start(_) {
     toasts.show("Started a new match, “{@current.name}”.")
@@ -159,11 +159,11 @@ pub fn redo_change() {
   if @history.redo(edit restored) { restore(restored) }
 }
 
-fn restore(version: Season) {
+fn restore(version: Save) {
   is_tick = @saved.value.is_a_tick_away(version)
   @saved.change(latest => latest.restore(version))
   @open_run = none
-  if not is_tick { show_open_match() }
+  if not is_tick { show_last_used() }
   @is_in_season.set(is_tick)
 }
 

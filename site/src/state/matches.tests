@@ -1,6 +1,6 @@
 import json
 import test_tabs { BrowserTab, TabStorageArea, open_blank_tab, open_tab, role }
-import ../helpers { enter, logged, match_of, open_with, rovers_with, save_elsewhere, stored_season }
+import ../helpers { enter, logged, match_of, open_with, rovers_with, save_elsewhere, stored_save }
 import ../rules/notation
 
 with test_tabs
@@ -9,8 +9,8 @@ with test_tabs
 test "a possession is saved where it outlasts a killed browser" {
   tab = open_with("4 8 shot")
   enter(tab, "7 9 goal")
-  kept = json.try_decode<Season>(tab.stored(:unsent, "season") else "")
-  expect kept?.open_match().possessions == notation.parse_lines("4 8 shot\n7 9 goal")
+  kept = json.try_decode<Save>(tab.stored(:unsent, "season") else "")
+  expect kept?.last_used_match().possessions == notation.parse_lines("4 8 shot\n7 9 goal")
 }
 
 test "matches that an earlier version saved are carried over, and its copy is left alone" {
@@ -35,16 +35,16 @@ test "the coach is told just when the saved matches can't be read" {
 }
 
 // Another tab adds to Rovers and starts City, and this one hasn't heard yet.
-fn save_unheard(tab: BrowserTab) -> Season {
+fn save_unheard(tab: BrowserTab) -> Save {
   save_elsewhere(tab, [rovers_with("4 8 shot\n5 6 loss"), match_of(8, "City", "4 8 shot")], open: 1)
-  stored_season(tab)
+  stored_save(tab)
 }
 
 test "a tab that's behind removes a possession from the match that it shows" {
   tab = open_with("4 8 shot")
   _ = save_unheard(tab)
   tab.click("Remove possession 1")
-  expect stored_season(tab).matches.map(listed => notation.write_lines(listed.possessions))
+  expect stored_save(tab).matches.map(listed => notation.write_lines(listed.possessions))
     == ["5 6 loss", "4 8 shot"]
 }
 
@@ -74,7 +74,7 @@ test "nothing that's done in a tab that's behind harms what it hasn't seen" {
     button => tab.click(role(:button, button))
   }
 
-  now = stored_season(tab)
+  now = stored_save(tab)
   expect now.matches.get(1) == newer.matches[1]
   expect now.matches[0].possessions.has(notation.parse("5 6 loss"))
 }
@@ -85,13 +85,13 @@ test "a run of arrow keys doesn't let Undo reach back past a save that the tab h
   newer = save_unheard(tab)
   tab.press("left")
   tab.click("Undo")
-  expect stored_season(tab).matches == newer.matches and tab.is_disabled("Undo")
+  expect stored_save(tab).matches == newer.matches and tab.is_disabled("Undo")
 }
 
 test "a tab that hasn't heard of its match's deletion adds to no other, and says what it did" {
   tab = open_with("4 8 shot")
   save_elsewhere(tab, [match_of(8, "City", ""), match_of(9, "United", "")])
-  newer = stored_season(tab)
+  newer = stored_save(tab)
   step = each("add", "move", "reload")
   match step {
     "add" => enter(tab, "7 9 goal")
@@ -99,7 +99,7 @@ test "a tab that hasn't heard of its match's deletion adds to no other, and says
     else => tab.reload()
   }
 
-  expect stored_season(tab).matches[..2] == newer.matches
+  expect stored_save(tab).matches[..2] == newer.matches
   expect tab.is_visible(if step == "add" { "Match: My match" } else { "Match: United" })
   expect tab.is_visible("Started a new match, “My match”.") == (step == "add")
   expect tab.is_visible(

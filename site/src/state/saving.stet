@@ -1,23 +1,23 @@
-// Keeps the season in the browser. It works like a slot, but once a slot has failed to save, it
+// Keeps the matches in the browser. It works like a slot, but once a slot has failed to save, it
 // neither hears other tabs nor saves over them. This goes on doing both.
 import json
 import storage
 import widgets/toasts
 import ../rules/merging { merge }
-import ../rules/season { Season }
+import ../rules/save { Save }
 
-// The season with this tab's unsaved changes in it, and the saved one that they build on.
-data Backlog { season: Season, base: Season }
+// The save with this tab's unsaved changes in it, and the saved one that they build on.
+data Backlog { save: Save, base: Save }
 
-// Other tabs can't know which ids an unsaved season has used, so it takes them from far ahead. The
+// Other tabs can't know which ids this one has used, so it takes them from far ahead. The
 // distance is random, since another tab may be doing the same.
 fn id_gap() -> Size { 1000 + Random.below(1_000_000_000) }
 
-pub helper saved_season(on.outside_change) {
+pub helper saved_matches(on.outside_change) {
   var backlog: Backlog? = none
 
   // Earlier versions of the page saved here. This one starts from that, and never changes it.
-  live inherited = storage.slot("season", Season.with_sample())
+  live inherited = storage.slot("season", Save.with_sample())
 
   // Only :unsent outlasts a killed browser.
   live slot = storage.slot(
@@ -30,7 +30,7 @@ pub helper saved_season(on.outside_change) {
 
   live other_tabs = storage.watch("season", on.outside_change: update_backlog())
 
-  pub live value = @backlog?.season else @slot.value
+  pub live value = @backlog?.save else @slot.value
   pub live has_failed = @backlog is not none
   pub live is_unreadable = @slot.is_unreadable or (@slot.found is none and @inherited.is_unreadable)
 
@@ -39,44 +39,44 @@ pub helper saved_season(on.outside_change) {
     update_backlog()
   }
 
-  // Makes the change to the newest season, and saves it with any that couldn't be saved before.
-  pub fn change<R: Owned>(make_change: pure fn(edit Season) -> R) -> R {
+  // Makes the change to the newest save, and saves it with any that couldn't be saved before.
+  pub fn change<R: Owned>(make_change: pure fn(edit Save) -> R) -> R {
     read_again()
     before = copy @value
-    var season = copy before
-    outcome = make_change(edit season)
-    if season == before and @backlog is none { return outcome }
+    var save = copy before
+    outcome = make_change(edit save)
+    if save == before and @backlog is none { return outcome }
 
-    @slot.set(season)
+    @slot.set(save)
     if not @slot.has_failed {
       @backlog = none
       return outcome
     }
 
-    if season.next_id != before.next_id {
-      season = copy before
-      season.skip_ids(id_gap())
-      _ = make_change(edit season)
+    if save.next_id != before.next_id {
+      save = copy before
+      save.skip_ids(id_gap())
+      _ = make_change(edit save)
     }
 
-    @backlog = Backlog { season, base: @backlog?.base else before }
+    @backlog = Backlog { save, base: @backlog?.base else before }
     outcome
   }
 
   // This doesn't save, or two tabs that heard the same save would both write at once. If nothing
   // readable is saved, as when the site's data was cleared, the backlog stays as it is.
   fn update_backlog() {
-    Backlog { season: unsaved, base } = copy @backlog else return
-    saved = json.try_decode<Season>(Storage.get(:unsent, "season") else return) else return
+    Backlog { save: unsaved, base } = copy @backlog else return
+    saved = json.try_decode<Save>(Storage.get(:unsent, "season") else return) else return
     if saved == base { return }
 
-    var season = copy saved
-    season.skip_ids(id_gap())
-    for clash in merge(edit season, base, unsaved) {
+    var save = copy saved
+    save.skip_ids(id_gap())
+    for clash in merge(edit save, base, unsaved) {
       toasts.show(clash.notice(), kind: :warning, duration: 0s)
     }
 
-    @backlog = Backlog { season, base: saved }
+    @backlog = Backlog { save, base: saved }
     on.outside_change()
   }
 }

@@ -1,7 +1,7 @@
 // Where the players stand, and the one that's being dragged somewhere else.
 import ../drawing/formation { Formation, placement_at }
 import ../drawing/geometry { Point }
-import ../rules/pool { placements_in }
+import ../rules/season { placements_in }
 import ../rules/possession { Shirt }
 import ./matches
 import ./spotlight

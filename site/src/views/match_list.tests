@@ -1,7 +1,7 @@
 import test_tabs { BrowserTab, css, open_tab, role }
 import ../helpers {
   delete_match, enter, logged, open_season, rovers_and_city, save_elsewhere, shown, start_match,
-  stored_season, switch_match, toggle_tick,
+  stored_save, switch_match, toggle_tick,
 }
 import ../rules/notation
 
@@ -101,13 +101,13 @@ test "tabs share their ticks, which don't affect the match that a new tab opens"
 test "a tick in a tab that's behind keeps what it hasn't seen, and so does undoing it" {
   tab = open_season()
   toggle_tick(tab, "United")
-  var newer = stored_season(tab)
+  var newer = stored_save(tab)
   newer.apply(newer.matches[2].id, :add(notation.parse("4 8 goal")))
   save_elsewhere(tab, newer.matches, open: 2)
   toggle_tick(tab, "City")
-  expect stored_season(tab).matches[2].possessions.size == 5 and shown(tab) == "Season: 3 6 2 1"
+  expect stored_save(tab).matches[2].possessions.size == 5 and shown(tab) == "Season: 3 6 2 1"
   tab.click("Undo")
-  expect stored_season(tab) == newer and tab.is_disabled("Undo")
+  expect stored_save(tab) == newer and tab.is_disabled("Undo")
 }
 
 test "another tab's tick is no reason to warn someone who's editing that match" {
