@@ -3,7 +3,8 @@ import json
 import test_tabs { BrowserTab, css, open_blank_tab, role }
 import ./drawing/geometry { Point }
 import ./rules/notation
-import ./rules/save { Match, Save }
+import ./rules/one_match { Match }
+import ./rules/save { Save }
 
 // Opens the page with one saved match, which has these lines.
 pub fn open_with(lines: Str, on_phone: Bool = false) -> BrowserTab {

@@ -3,8 +3,8 @@ import test_tabs { BrowserTab, css, open_tab, role }
 import ./drawing/geometry { Point }
 import ./helpers { delete_match, enter, open_saved, spot, start_match, switch_match, totals }
 import ./rules/notation
+import ./rules/one_match { Match, Placement }
 import ./rules/sample
-import ./rules/save { Match }
 
 with test_tabs
 
@@ -113,7 +113,7 @@ test "a sample that an earlier version only laid out is still the sample" {
     id: 1,
     name: "Sample match",
     possessions: sample.possessions,
-    placements: [save.Placement { shirt: 4, x: 50, y: 60 }],
+    placements: [Placement { shirt: 4, x: 50, y: 60 }],
   })
 
   enter(tab, "4 8 4 shot")

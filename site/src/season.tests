@@ -6,8 +6,8 @@ import ./helpers {
   toggle_tick,
 }
 import ./rules/notation
+import ./rules/one_match { Match }
 import ./rules/sample
-import ./rules/save { Match }
 
 with test_tabs
 

@@ -7,7 +7,7 @@ import ./helpers {
   save_elsewhere, shown, start_match, stored_save, switch_match, toggle_tick,
 }
 import ./rules/notation
-import ./rules/save { Match }
+import ./rules/one_match { Match }
 
 with test_tabs
 

@@ -1,6 +1,6 @@
 // Where each player stands. The team attacks up the page.
+import ../rules/one_match { Placement }
 import ../rules/possession { Shirt }
-import ../rules/save { Placement }
 import ./geometry { Arc, Point }
 
 pub const pitch_width = 680.0

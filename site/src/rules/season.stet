@@ -1,7 +1,7 @@
 // The season is its matches laid end to end, so every rule for one match holds for it too.
 import ./combination { find_all, times_among, times_in }
+import ./one_match { Match, Placement }
 import ./possession { Possession }
-import ./save { Match, Placement }
 import ./shape { Shape }
 import ./totals { totals_of }
 import ./web { Link, times_played, weave, weight }

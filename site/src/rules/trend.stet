@@ -1,8 +1,8 @@
 // How one shape fared in each match, which shows whether it's catching on.
 import ./combination { find_all, times_among, times_in }
+import ./one_match { Match }
 import ./possession { Possession }
 import ./row { Rate, rate_of }
-import ./save { Match }
 import ./shape { Shape }
 import ./totals { totals_of }
 

@@ -2,10 +2,11 @@
 import storage
 import extra/undo
 import widgets/toasts
-import ../rules/season { possessions_in, source_of }
+import ../rules/one_match { Placement }
 import ../rules/possession { Shirt }
 import ../rules/renumbering { Refusal, count_changes }
-import ../rules/save { Change, Placement, Save }
+import ../rules/save { Change, Save }
+import ../rules/season { possessions_in, source_of }
 import ../rules/web { weave }
 import ./saving { saved_matches }
 

@@ -3,8 +3,7 @@
 import json
 import storage
 import widgets/toasts
-import ../rules/merging { merge }
-import ../rules/save { Save }
+import ../rules/save { Save, merge }
 
 // The save with this tab's unsaved changes in it, and the saved one that they build on.
 data Backlog { save: Save, base: Save }

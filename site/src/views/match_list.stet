@@ -1,5 +1,5 @@
 // Lists the coach's matches, oldest first, to be ticked for the season or opened.
-import ../rules/save { Match }
+import ../rules/one_match { Match }
 import ../rules/totals { totals_of }
 import ../state/matches
 

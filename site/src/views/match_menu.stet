@@ -2,7 +2,7 @@
 import icons { Icon }
 import widgets/dialog
 import widgets/menus
-import ../rules/save { Match }
+import ../rules/one_match { Match }
 import ../state/matches
 import ../state/sorting
 

@@ -1,5 +1,4 @@
-import ./notation { parse, parse_lines }
-import ./save { Change }
+import ../notation { parse, parse_lines }
 
 const rovers = 2
 const city = 3

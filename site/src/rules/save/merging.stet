@@ -1,7 +1,6 @@
 // Brings together what a tab couldn't save and what other tabs have saved meanwhile. Throughout,
 // `base` is the saved version that both started from.
-import ./possession { Possession }
-import ./save { Match, Placement, Save }
+part of save
 
 // Each has the match's name.
 pub type Clash = copied(Text) | undeleted(Text)
@@ -78,6 +77,28 @@ fn joined_match(base: Match, unsaved: Match, saved: Match, possessions: [Possess
   if both.is_sample() and not unsaved.is_sample() { both.is_lookalike = true }
   both
 }
+
+// Replaces the match that has this one's id. If there's none, it goes in after the match whose id
+// is `after`, or else first. The same match is still the last used.
+fn Save.put(edit self, version: Match, after: Int? = none) {
+  // It's there, every other match is as it was, and there's nothing else.
+  claim every id: Int {
+    @find(id) == if id == version.id { some(version) } else { (old self).find(id) }
+  }
+
+  if @matches.find_where(listed => listed.id == version.id) is some(index) {
+    @matches[index] = version
+    return
+  }
+
+  position = (@matches.find_where(listed => listed.id == after) else -1) + 1
+  @next_id = max(@next_id, version.id + 1)
+  @matches.insert(position, version)
+  if position <= @last_used { @last_used += 1 }
+}
+
+// Leaves this many ids for other tabs to give out.
+pub fn Save.skip_ids(edit self, count: Size) { @next_id += count }
 
 spec fn holds(save: Save, id: Int, play: Possession) -> Bool {
   save.find(id) is some(found) and found.possessions.has(play)
