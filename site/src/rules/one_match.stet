@@ -29,6 +29,15 @@ pub fn Match.is_sample(self) -> Bool {
     and @is_lookalike != true
 }
 
+// `next` as the version that follows this one. A coach's own match never turns into the sample, so
+// if `next` would pass for that, it's marked.
+pub fn Match.followed_by(self, take next: Match) -> Match {
+  claim result == Match { ..next, is_lookalike: result.is_lookalike }
+  claim result.is_sample() == (@is_sample() and next.is_sample())
+
+  if next.is_sample() and not @is_sample() { Match { ..next, is_lookalike: true } } else { next }
+}
+
 pub fn Match.is_ticked(self) -> Bool { @is_unticked != true }
 
 pub fn Match.is_same_but_for_tick(self, other: Match) -> Bool {

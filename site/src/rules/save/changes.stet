@@ -43,52 +43,63 @@ pub fn Save.apply(edit self, id: Int, change: Change) {
     every now in @matches { now.id != was.id or now.is_sample() == was.is_sample() }
   }
 
-  if change is not (:start(_) | :delete) {
-    if @matches.any(listed => listed.id == id and (change is :place(_) or not listed.is_sample())) {
-      @mark_used(id)
-    } else {
-      match change {
-        :rewrite([]) if id == sample.id => return
-        :add(_) | :rewrite(_) => @start(default_name)
-        else => return
-      }
-    }
-  }
+  // `own` is none if the match is the sample, or if another tab has deleted it.
+  own = copy @matches.first_where(listed => listed.id == id and not listed.is_sample())
+  match (change, own) {
+    (:start(name), _) => @start(name, [])
+    (:delete, _) => @delete(id)
+    (:place(placement), _) => @place(id, placement)
 
-  match change {
-    :add(possession) => @matches[@last_used].possessions.push(possession)
-    :correct(index, seen, corrected) => {
-      if @still_has(index, seen) { @matches[@last_used].possessions[index] = corrected }
-    }
-    :remove(index, seen) => {
-      if @still_has(index, seen) { _ = @matches[@last_used].possessions.remove(index) }
-    }
-    :rewrite(possessions) => @matches[@last_used].possessions = possessions
-    :renumber(from, to) =>
-      @matches[@last_used].possessions = renumbered(@matches[@last_used].possessions, from, to)
-    :place(placement) => {
-      @matches[@last_used].placements.retain(other => other.shirt != placement.shirt)
-      @matches[@last_used].placements.push(placement)
-    }
-    :rename(name) => @matches[@last_used].name = name
-    :start(name) => @start(name)
-    :delete => @delete(id)
-  }
+    // With no match of the coach's to go into, new possessions start one.
+    (:rewrite([]), none) if id == sample.id => {}
+    (:rewrite(possessions), none) => @start(default_name, possessions)
+    (:add(possession), none) => @start(default_name, [possession])
+    (_, none) => {}
 
-  if change is not (:place(_) | :start(_) | :delete) and @matches[@last_used].is_sample() {
-    @matches[@last_used].is_lookalike = true
+    (:add(possession), some(was)) => @revise(was, was.possessions + [possession])
+    (:correct(index, seen, corrected), some(was)) =>
+      @revise(was, with_correction(was.possessions, index, seen, corrected))
+    (:remove(index, seen), some(was)) => @revise(was, with_removal(was.possessions, index, seen))
+    (:rewrite(possessions), some(was)) => @revise(was, possessions)
+    (:renumber(from, to), some(was)) => @revise(was, renumbered(was.possessions, from, to))
+    (:rename(name), some(was)) => @revise(was, was.possessions, name: name)
   }
 }
 
-// Another tab may have put a different possession at the index, which has to be left alone.
-fn Save.still_has(self, index: Int, seen: Possession) -> Bool {
-  @matches[@last_used].possessions.get(index) == seen
+// Another tab may have put a different possession at the index, and these two leave that alone.
+fn with_correction(
+  take played: List<Possession>,
+  index: Int,
+  seen: Possession,
+  corrected: Possession,
+) -> List<Possession> {
+  if played.get(index) == seen { played[index] = corrected }
+  played
+}
+
+fn with_removal(take played: List<Possession>, index: Int, seen: Possession) -> List<Possession> {
+  if played.get(index) == seen { _ = played.remove(index) }
+  played
+}
+
+// `was` has to be one of the matches. It keeps its name, unless it's given another.
+fn Save.revise(edit self, was: Match, take possessions: List<Possession>, name: Str? = none) {
+  proved require @matches.has(was)
+
+  @mark_used(was.id)
+  @matches[@last_used] = was.followed_by(Match { ..was, name: name else was.name, possessions })
+}
+
+fn Save.place(edit self, id: Int, placement: Placement) {
+  @last_used = @matches.find_where(listed => listed.id == id) else return
+  @matches[@last_used].placements.retain(other => other.shirt != placement.shirt)
+  @matches[@last_used].placements.push(placement)
 }
 
 // It's usually the same team, so the players start where the coach last had them.
-fn Save.start(edit self, name: Str) {
+fn Save.start(edit self, name: Str, take possessions: List<Possession>) {
   placements = copy @matches[@last_used].placements
-  @matches.push(Match { id: @next_id, name, placements, is_unticked: none })
+  @matches.push(Match { id: @next_id, name, possessions, placements })
   @next_id += 1
   @last_used = @matches.size - 1
 }
@@ -97,7 +108,7 @@ fn Save.start(edit self, name: Str) {
 fn Save.delete(edit self, id: Int) {
   index = @matches.find_where(listed => listed.id == id) else return
   last_used_id = @matches[@last_used].id
-  if @matches.size == 1 { @start(default_name) }
+  if @matches.size == 1 { @start(default_name, []) }
   @last_used = @matches.size - 2
   _ = @matches.remove(index)
 

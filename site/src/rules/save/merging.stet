@@ -62,7 +62,7 @@ fn joined_places(base: [Placement], unsaved: [Placement], saved: [Placement]) ->
 fn joined_match(base: Match, unsaved: Match, saved: Match, possessions: [Possession]) -> Match {
   claim result.id == saved.id and result.possessions == possessions
 
-  var both = Match {
+  unsaved.followed_by(Match {
     ..saved,
     name: if saved.name == base.name { unsaved.name } else { saved.name },
     possessions,
@@ -72,10 +72,7 @@ fn joined_match(base: Match, unsaved: Match, saved: Match, possessions: [Possess
     } else {
       saved.is_unticked
     },
-  }
-
-  if both.is_sample() and not unsaved.is_sample() { both.is_lookalike = true }
-  both
+  })
 }
 
 // Replaces the match that has this one's id. If there's none, it goes in after the match whose id

@@ -120,3 +120,14 @@ test "no possession that either tab entered is lost, and none is made up" (
   expect (mine + theirs).all(play => before.has(play) or kept.has(play))
   expect kept.all(play => mine.has(play) or theirs.has(play))
 }
+
+test "a match that the two tabs' changes make just like the sample is still the coach's own" {
+  first = Match { id: sample.id, name: "Rovers", possessions: sample.possessions[1..] }
+  base = Save { matches: [first], last_used: 0, next_id: 2 }
+  var unsaved = copy base, saved = copy base
+  unsaved.apply(sample.id, :rename(sample.name))
+  saved.apply(sample.id, :rewrite(sample.possessions))
+  expect merge(edit saved, base, unsaved).is_empty()
+  expect saved.own_matches().map(listed => (listed.name, listed.possessions))
+    == [(sample.name, sample.possessions)]
+}
