@@ -79,8 +79,14 @@ pub fn name_possession(index: Int) -> Text {
 
 fn show_last_used() { @own_id.set(@saved.value.last_used_match().id) }
 
+fn newest_with_last_used(id: Int) -> Save {
+  var newest = @saved.newest()
+  newest.mark_used(id)
+  newest
+}
+
 pub fn open(id: Int) {
-  @saved.change(latest => latest.mark_used(id))
+  @saved.keep(newest_with_last_used(id))
   @own_id.set(id)
   @is_in_season.set(false)
 }
@@ -101,21 +107,11 @@ pub fn apply_to(id: Int, change: Change, run: Run? = none) {
   // The season is only for looking. Arrow keys on a player are all that gets this far.
   if @shows_season and change is not :start(_) { return }
 
+  // A new match takes its layout from this tab's, and Undo comes back to this tab's.
   shown = @current.id
-  before = @saved.change(latest => {
-    last_opened = latest.last_used_match().id
+  before = newest_with_last_used(shown)
+  if not take_step(before, save => save.apply(id, change), run: run) { return }
 
-    // A new match takes its layout from this tab's, and Undo comes back to this tab's.
-    latest.mark_used(shown)
-    unchanged = copy latest
-    latest.apply(id, change)
-    if latest == unchanged { latest.mark_used(last_opened) }
-    unchanged
-  })
-
-  if @all == before.matches { return }
-  if run is none or run != @open_run { @history.record(before) }
-  @open_run = run
   show_last_used()
   @is_in_season.set(false)
   if @all.size > before.matches.size and change is not :start(_) {
@@ -134,35 +130,44 @@ pub fn change_number(id: Int, from: Shirt, to: Shirt) -> Int fails Refusal {
 }
 
 pub fn tick(id: Int, is_ticked: Bool) {
-  before = @saved.change(latest => {
-    unchanged = copy latest
-    latest.tick(id, is_ticked)
-    unchanged
-  })
+  _ = take_step(@saved.newest(), save => save.tick(id, is_ticked))
+}
 
-  if @all == before.matches { return }
-  @history.record(before)
-  @open_run = none
+// Makes a change to `before` and saves it. If that alters any match, it's a step to undo, and this
+// returns true.
+fn take_step(before: Save, make_change: pure fn(edit Save), run: Run? = none) -> Bool {
+  var after = copy before
+  make_change(edit after)
+  is_step = after.matches != before.matches
+
+  // A change that does nothing doesn't count as using this tab's match. Saving that would cost the
+  // other tabs their Undo.
+  @saved.keep(if after == before { @saved.value } else { after })
+  if not is_step { return false }
+
+  if run is none or run != @open_run { @history.record(before) }
+  @open_run = run
+  true
 }
 
 // Takes in any save that this tab hasn't heard of. Call it before overwriting what's on show.
-pub fn catch_up() { @saved.read_again() }
+pub fn catch_up() { @saved.catch_up() }
 
 pub fn undo_change() {
-  catch_up()
-  var restored = copy @saved.value
+  var restored = @saved.newest()
   if @history.undo(edit restored) { restore(restored) }
 }
 
 pub fn redo_change() {
-  catch_up()
-  var restored = copy @saved.value
+  var restored = @saved.newest()
   if @history.redo(edit restored) { restore(restored) }
 }
 
 fn restore(version: Save) {
-  is_tick = @saved.value.is_a_tick_away(version)
-  @saved.change(latest => latest.restore(version))
+  var restored = copy @saved.value
+  is_tick = restored.is_a_tick_away(version)
+  restored.restore(version)
+  @saved.keep(restored)
   @open_run = none
   if not is_tick { show_last_used() }
   @is_in_season.set(is_tick)

@@ -5,77 +5,81 @@ import storage
 import widgets/toasts
 import ../rules/save { Save, merge }
 
-// The save with this tab's unsaved changes in it, and the saved one that they build on.
-data Backlog { save: Save, base: Save }
+// The key keeps the name that earlier versions gave it.
+const storage_key = "season"
 
-// Other tabs can't know which ids this one has used, so it takes them from far ahead. The
-// distance is random, since another tab may be doing the same.
-fn id_gap() -> Size { 1000 + Random.below(1_000_000_000) }
+// What this tab couldn't save, and the saved version that it builds on.
+data Backlog { unsaved: Save, base: Save }
 
 pub helper saved_matches(on.outside_change) {
   var backlog: Backlog? = none
 
   // Earlier versions of the page saved here. This one starts from that, and never changes it.
-  live inherited = storage.slot("season", Save.with_sample())
+  live inherited = storage.slot(storage_key, Save.with_sample())
 
   // Only :unsent outlasts a killed browser.
   live slot = storage.slot(
-    "season",
+    storage_key,
     @inherited.value,
     area: :unsent,
     shows_notice: false,
     on.outside_change: on.outside_change(),
   )
 
-  live other_tabs = storage.watch("season", on.outside_change: update_backlog())
+  live other_tabs = storage.watch(storage_key, on.outside_change: update_backlog())
 
-  pub live value = @backlog?.save else @slot.value
+  pub live value = @backlog?.unsaved else @slot.value
   pub live has_failed = @backlog is not none
   pub live is_unreadable = @slot.is_unreadable or (@slot.found is none and @inherited.is_unreadable)
 
-  pub fn read_again() {
+  // Takes in any save that this tab hasn't heard of.
+  pub fn catch_up() {
     @slot.read_again()
     update_backlog()
   }
 
-  // Makes the change to the newest save, and saves it with any that couldn't be saved before.
-  pub fn change<R: Owned>(make_change: pure fn(edit Save) -> R) -> R {
-    read_again()
-    before = copy @value
-    var save = copy before
-    outcome = make_change(edit save)
-    if save == before and @backlog is none { return outcome }
+  // Every change starts from this, so that it can't overwrite another tab's.
+  pub fn newest() -> Save {
+    catch_up()
+    @value
+  }
 
-    @slot.set(save)
+  // Saves a version that was just made from `newest`. Even if it's no different, that saves what
+  // couldn't be saved before.
+  pub fn keep(take changed: Save) {
+    if changed == @value and @backlog is none { return }
+
+    before = copy @value
+    @slot.set(changed)
     if not @slot.has_failed {
       @backlog = none
-      return outcome
+      return
     }
 
-    if save.next_id != before.next_id {
-      save = copy before
-      save.skip_ids(id_gap())
-      _ = make_change(edit save)
-    }
-
-    @backlog = Backlog { save, base: @backlog?.base else before }
-    outcome
+    if changed.next_id != before.next_id { take_distant_ids(edit changed, before.next_id) }
+    @backlog = Backlog { unsaved: changed, base: @backlog?.base else before }
   }
 
   // This doesn't save, or two tabs that heard the same save would both write at once. If nothing
   // readable is saved, as when the site's data was cleared, the backlog stays as it is.
   fn update_backlog() {
-    Backlog { save: unsaved, base } = copy @backlog else return
-    saved = json.try_decode<Save>(Storage.get(:unsent, "season") else return) else return
+    Backlog { unsaved, base } = copy @backlog else return
+    saved = json.try_decode<Save>(Storage.get(:unsent, storage_key) else return) else return
     if saved == base { return }
 
-    var save = copy saved
-    save.skip_ids(id_gap())
-    for clash in merge(edit save, base, unsaved) {
+    var merged = copy saved
+    take_distant_ids(edit merged, saved.next_id)
+    for clash in merge(edit merged, base, unsaved) {
       toasts.show(clash.notice(), kind: :warning, duration: 0s)
     }
 
-    @backlog = Backlog { save, base: saved }
+    @backlog = Backlog { unsaved: merged, base: saved }
     on.outside_change()
   }
+}
+
+// Other tabs can't know which ids an unsaved version has used, so from `first` on, it takes them
+// from far ahead. The distance is random, since another tab may be doing the same.
+fn take_distant_ids(edit unsaved: Save, first: Int) {
+  unsaved.skip_ids(first, 1000 + Random.below(1_000_000_000))
 }

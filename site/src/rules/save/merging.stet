@@ -75,6 +75,21 @@ fn joined_match(base: Match, unsaved: Match, saved: Match, possessions: [Possess
   })
 }
 
+// Leaves `count` ids for other tabs to give out, from `first` on. A match that has already taken
+// such an id moves up past them, and nothing else changes.
+pub fn Save.skip_ids(edit self, first: Int, count: Size) {
+  claim @next_id == old @next_id + count and @last_used == old @last_used
+  claim @matches.size == old @matches.size
+  claim every i, was in old @matches {
+    @matches[i] == Match { ..was, id: if was.id < first { was.id } else { was.id + count } }
+  }
+
+  @next_id += count
+  for edit listed in @matches {
+    if listed.id >= first { listed.id += count }
+  }
+}
+
 // Replaces the match that has this one's id. If there's none, it goes in after the match whose id
 // is `after`, or else first. The same match is still the last used.
 fn Save.put(edit self, version: Match, after: Int? = none) {
@@ -93,9 +108,6 @@ fn Save.put(edit self, version: Match, after: Int? = none) {
   @matches.insert(position, version)
   if position <= @last_used { @last_used += 1 }
 }
-
-// Leaves this many ids for other tabs to give out.
-pub fn Save.skip_ids(edit self, count: Size) { @next_id += count }
 
 spec fn holds(save: Save, id: Int, play: Possession) -> Bool {
   save.find(id) is some(found) and found.possessions.has(play)

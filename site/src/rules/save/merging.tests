@@ -17,7 +17,7 @@ fn two_matches() -> Save {
 // Each tab makes its changes to City. As on the page, the one that can't save skips some ids.
 fn merged(here: [Change], there: [Change]) -> (Save, List<Clash>) {
   var unsaved = two_matches(), saved = two_matches()
-  unsaved.skip_ids(1000)
+  unsaved.skip_ids(unsaved.next_id, 1000)
   for change in here { unsaved.apply(city, change) }
   for change in there { saved.apply(city, change) }
   clashes = merge(edit saved, two_matches(), unsaved)
@@ -102,7 +102,7 @@ test "if the tabs delete every match between them, an empty one is left" {
 test "if only one tab changed anything, its version is the result" (changes: List<Change>) {
   is_here = each(true, false)
   var alone = two_matches()
-  if is_here { alone.skip_ids(1000) }
+  if is_here { alone.skip_ids(alone.next_id, 1000) }
   for change in changes { alone.apply(city, change) }
   (save, clashes) = if is_here { merged(changes, []) } else { merged([], changes) }
   expect save.matches == alone.matches and clashes.is_empty()
@@ -130,4 +130,17 @@ test "a match that the two tabs' changes make just like the sample is still the 
   expect merge(edit saved, base, unsaved).is_empty()
   expect saved.own_matches().map(listed => (listed.name, listed.possessions))
     == [(sample.name, sample.possessions)]
+}
+
+test "skipping ids after some changes gives what skipping them first does" (changes: List<Change>) {
+  var early = two_matches(), late = two_matches()
+  first = early.next_id
+  early.skip_ids(first, 1000)
+  for change in changes {
+    early.apply(early.last_used_match().id, change)
+    late.apply(late.last_used_match().id, change)
+  }
+
+  late.skip_ids(first, 1000)
+  expect late == early
 }
