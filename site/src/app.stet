@@ -3,6 +3,7 @@ import widgets/toasts
 import widgets/tooltips
 import ./state/matches
 import ./state/peel
+import ./state/saving
 import ./state/sorting
 import ./views/controls { Controls }
 import ./views/entry { Entry }
@@ -23,7 +24,7 @@ claim before matches.apply_to(id, change) {
 }
 
 view Page() {
-  if matches.has_failed_to_save { <SaveWarning/> }
+  if saving.has_failed { <SaveWarning/> }
   <main class="dark">
     <Masthead/>
     <Entry/>

@@ -4,11 +4,11 @@ import ../drawing/figure { most_figures }
 import ../drawing/flight { Piece, takeoff }
 import ../drawing/formation { pitch_width }
 import ../drawing/geometry { Point }
-import ./matches
 import ./motion
 import ./sorting
 import ./spotlight
 import ./team
+import ./this_tab
 
 const seconds_to_peel = 4.2
 const seconds_to_weave = 1.4
@@ -54,7 +54,7 @@ fn measure_pieces() -> List<Piece> {
   pitch = page.rect("#pitch") else return []
   var measured = List<Piece>()
   for position, row in sorting.rows {
-    if matches.shows_season and measured.size >= most_season_pieces { break }
+    if this_tab.shows_season and measured.size >= most_season_pieces { break }
     for column, instance in row.instances.first_items(most_figures) {
       slot = page.rect("#figure-{position}-{column}") else continue
       spots = team.lineup.spots_of(instance.shirts)

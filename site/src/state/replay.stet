@@ -1,7 +1,7 @@
 // Plays the chosen shape's instances, one after another.
 import ../drawing/clip { Clip }
-import ./matches
 import ./motion
+import ./on_show
 import ./sorting
 import ./team
 
@@ -13,7 +13,7 @@ var is_animated = true
 pub live instances = sorting.chosen_row?.instances else []
 
 pub live showing = @instances.get(@position).map(instance => {
-  Clip(instance, matches.possessions[instance.possession], team.lineup)
+  Clip(instance, on_show.possessions[instance.possession], team.lineup)
 })
 
 live length = @showing?.length() else 0.0

@@ -2,14 +2,14 @@
 import ../rules/combination { find_all }
 import ../rules/row { Order, ranked, recurring }
 import ../rules/shape { Shape }
-import ./matches
+import ./on_show
 
 pub var is_sorted = false
 pub var order = Order.repeats
 var chosen: Shape? = none
 var previewed: Shape? = none
 
-pub live combinations = find_all(matches.possessions)
+pub live combinations = find_all(on_show.possessions)
 live unranked = recurring(@combinations)
 pub live rows = ranked(@unranked, @order)
 

@@ -1,11 +1,12 @@
 // The player, if any, whose passes are picked out from the rest.
 import ../rules/possession { Shirt }
-import ./matches
+import ./on_show
+import ./this_tab
 
 var picked: Shirt? = none
 
 // A player can leave the match while they're picked, as when a typo is corrected.
-pub live player = if matches.possessions.any(play => play.shirts.any(shirt => shirt == @picked)) {
+pub live player = if on_show.possessions.any(play => play.shirts.any(shirt => shirt == @picked)) {
   @picked
 } else {
   none
@@ -18,7 +19,7 @@ task forget_lost_player {
   clear()
 }
 
-live shown_match = if matches.shows_season { none } else { some(matches.current.id) }
+live shown_match = if this_tab.shows_season { none } else { some(this_tab.current.id) }
 
 task clear_between_matches {
   restart on @shown_match

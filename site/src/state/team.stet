@@ -4,7 +4,9 @@ import ../drawing/geometry { Point }
 import ../rules/season { placements_in }
 import ../rules/possession { Shirt }
 import ./matches
+import ./on_show
 import ./spotlight
+import ./this_tab
 
 // A mouse has to travel this far over the pitch to drag, and a finger this far over the screen.
 const drag_threshold = 8.0
@@ -22,15 +24,15 @@ var has_tapped = false
 // The shirts of the possession that's being typed, who take the field at once.
 pub var draft: List<Shirt> = []
 
-live carried = if @grip is some(held) and @has_dragged and not matches.shows_season {
+live carried = if @grip is some(held) and @has_dragged and not this_tab.shows_season {
   some(placement_at(held.shirt, held.now))
 } else {
   none
 }
 
-live shirts = Set.of(matches.possessions.flat_map(play => play.shirts)).keys()
+live shirts = Set.of(on_show.possessions.flat_map(play => play.shirts)).keys()
 
-live standing = Formation(@shirts + @draft, placements: placements_in(matches.counted))
+live standing = Formation(@shirts + @draft, placements: placements_in(on_show.matches))
 
 pub live lineup = if @carried is some(placement) {
   @standing.carrying(placement)

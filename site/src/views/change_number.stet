@@ -6,6 +6,7 @@ import ../rules/possession { Shirt }
 import ../rules/renumbering { Refusal }
 import ../state/matches
 import ../state/spotlight
+import ../state/this_tab
 
 // Who the question is about. Another tab can remove the player or the match while it's being asked.
 data Subject { match_id: Int, match_name: Text, shirt: Shirt }
@@ -14,10 +15,10 @@ pub view ChangeNumber() {
   var asking: Subject? = none
 
   fn ask(shirt: Shirt) {
-    @asking = Subject { match_id: matches.current.id, match_name: matches.current.name, shirt }
+    @asking = Subject { match_id: this_tab.current.id, match_name: this_tab.current.name, shirt }
   }
 
-  if spotlight.player is some(shirt) and not (matches.shows_season or matches.is_sample) {
+  if spotlight.player is some(shirt) and not (this_tab.shows_season or this_tab.is_on_sample) {
     <button class="offer" on.click={ask(shirt)}>"Change number"</button>
   }
   if @asking is some(subject) {

@@ -1,7 +1,7 @@
 // The bar under the pitch.
 import icons { Icon }
 import ../drawing/clip { Clip }
-import ../state/matches
+import ../state/on_show
 import ../state/replay
 import ../state/sorting
 import ./chain { Chain }
@@ -46,7 +46,7 @@ view Transport(clip: Clip) {
   <div class="caption">
     <p class="hint">
       "{(replay.position + 1).with_commas()} of {replay.instances.size.with_commas()} · "
-      {matches.name_possession(clip.instance.possession)}
+      {on_show.name_possession(clip.instance.possession)}
     </p>
     <Chain possession={clip.whole} start={clip.instance.start} end={clip.instance.end()}/>
   </div>

@@ -3,6 +3,7 @@ import ../rules/notation { Mistake }
 import ../rules/possession { Ending }
 import ../state/matches
 import ../state/team
+import ../state/this_tab
 import ./line_field { LineField }
 import ./unsaved { Unsaved }
 
@@ -11,9 +12,9 @@ pub view Entry() {
   var mistake: Mistake? = none
 
   task sketch {
-    restart on @line, matches.shows_season
+    restart on @line, this_tab.shows_season
 
-    team.sketch(if matches.shows_season { [] } else { notation.shirts_so_far(@line) })
+    team.sketch(if this_tab.shows_season { [] } else { notation.shirts_so_far(@line) })
   }
 
   fn add(ending: Ending?) {
@@ -34,7 +35,7 @@ pub view Entry() {
   }
 
   if not @line.is_blank() { <Unsaved/> }
-  if matches.shows_season {
+  if this_tab.shows_season {
     <p class="panel hint waiting">
       if @line.is_blank() {
         "To add or change possessions, open a match."

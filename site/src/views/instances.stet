@@ -1,5 +1,5 @@
 // Lists each time that the chosen shape was played, within its possession.
-import ../state/matches
+import ../state/on_show
 import ../state/replay
 import ../state/spotlight
 import ./chain { Chain }
@@ -11,7 +11,7 @@ pub view Instances() {
   <SpotlightNote/>
   <ol>
     for position, instance in replay.instances key position row_height 34 {
-      whole = matches.possessions.get(instance.possession) else continue
+      whole = on_show.possessions.get(instance.possession) else continue
       <li>
         <button
           class="plain instance"
@@ -27,7 +27,7 @@ pub view Instances() {
             ending={instance.ending}
           />
           <Chain possession={whole} start={instance.start} end={instance.end()}/>
-          <span class="hint">" {matches.name_possession(instance.possession)}"</span>
+          <span class="hint">" {on_show.name_possession(instance.possession)}"</span>
         </button>
       </li>
     }

@@ -2,19 +2,20 @@
 import fields
 import extra/data_table
 import ../rules/possession { Shirt }
-import ../state/matches
+import ../state/on_show
 import ../state/spotlight
+import ../state/this_tab
 import ./threads
 
 data Line { from: Shirt, to: Shirt, passes: Int }
 Line is fields.Fields
 
 pub view LinkTable() {
-  live lines = matches.links
+  live lines = on_show.links
     .map((link, passes) => Line { from: link.from, to: link.to, passes })
     .filter(line => not spotlight.leaves_out([line.from, line.to]))
     .sorted_by(line => (line.from, line.to))
-  live busiest = matches.links.values().max() else 1
+  live busiest = on_show.links.values().max() else 1
   live columns = [
     data_table.column("from", "From", width: 84),
     data_table.column("to", "To", width: 72),
@@ -43,7 +44,7 @@ pub view LinkTable() {
     "Each spark in the web is "
     if threads.spark_worth == 1 { "one pass" } else { "about {threads.spark_worth} passes" }
     ". Choose a player to see just theirs"
-    if matches.shows_season { "." } else { ", or drag them to where they really play." }
+    if this_tab.shows_season { "." } else { ", or drag them to where they really play." }
   </p>
   <data_table.Table class="links" table={@table} label="Links" empty="No passes yet." cards={false}>
     view cell(line, field) {

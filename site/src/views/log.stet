@@ -2,7 +2,10 @@
 import icons
 import ../rules/notation { Mistake }
 import ../rules/possession { Possession }
+import ../state/history
 import ../state/matches
+import ../state/on_show
+import ../state/this_tab
 import ./chain { Chain }
 import ./icon_button { IconButton }
 import ./line_field { LineField }
@@ -13,43 +16,43 @@ import ./unsaved { Unsaved }
 // Undo can go from a match to the season and back, so both share its button, which keeps the focus.
 pub view LogPanel() {
   var is_editing = false
-  live title = if matches.shows_season { "Matches" } else { "Possessions" }
+  live title = if this_tab.shows_season { "Matches" } else { "Possessions" }
 
   if @is_editing { <TextEditor on.close={@is_editing = false}/> }
   <section class="panel log" aria-label={@title}>
     <header>
       <h2>{@title}</h2>
-      if not matches.shows_season {
+      if not this_tab.shows_season {
         <button class="ghost small" on.click={@is_editing = true}>"Edit as text"</button>
       }
       <IconButton
         label="Undo"
         icon={icons.undo_2}
-        disabled={not matches.can_undo}
+        disabled={not history.can_undo}
         on.click={matches.undo_change()}
       />
       <IconButton
         label="Redo"
         icon={icons.redo_2}
-        disabled={not matches.can_redo}
+        disabled={not history.can_redo}
         on.click={matches.redo_change()}
       />
     </header>
-    if matches.shows_season { <MatchList/> } else { <Possessions/> }
+    if this_tab.shows_season { <MatchList/> } else { <Possessions/> }
   </section>
 }
 
 view Possessions() {
-  if matches.possessions.is_empty() {
+  if on_show.possessions.is_empty() {
     <p class="hint">"Each one that you add is listed here."</p>
-  } else if matches.is_sample {
+  } else if this_tab.is_on_sample {
     <p class="hint">"These are made up. Add one to start your own match."</p>
   }
 
   // The sample's lines have no buttons, so the keyboard needs the list itself to scroll by.
-  <ol tabindex={if matches.is_sample { 0 } else { -1 }} key={matches.current.id}>
+  <ol tabindex={if this_tab.is_on_sample { 0 } else { -1 }} key={this_tab.current.id}>
     // With the text in the key, a half-made correction can't pass to another possession.
-    for index, possession in reverse matches.possessions key (index, notation.write(possession)) {
+    for index, possession in reverse on_show.possessions key (index, notation.write(possession)) {
       <Line index={index} possession={possession}/>
     }
   </ol>
@@ -60,7 +63,7 @@ view Line(index: Int, possession: Possession) {
 
   <li>
     <span class="hint number">"{index + 1}."</span>
-    if matches.is_sample {
+    if this_tab.is_on_sample {
       <div class="played"><Chain possession={possession}/></div>
     } else if @is_correcting {
       <Correction index={index} possession={possession} on.close={@is_correcting = false}/>

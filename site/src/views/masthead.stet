@@ -1,9 +1,10 @@
 import ../rules/totals { totals_of }
-import ../state/matches
+import ../state/on_show
+import ../state/saving
 import ./match_menu { MatchMenu }
 
 pub view Masthead() {
-  live totals = totals_of(matches.possessions)
+  live totals = totals_of(on_show.possessions)
 
   <header>
     <img src="/icon.svg" alt="" width="36" height="36"/>
@@ -15,7 +16,7 @@ pub view Masthead() {
       <Total label="Shots" count={@totals.shots}/>
       <Total label="Goals" count={@totals.goals}/>
     </dl>
-    if matches.is_unreadable {
+    if saving.is_unreadable {
       <p class="mistake" role="alert">
         "Your saved matches couldn’t be read. They haven’t been erased, so don’t clear this site’s data if you want them recovered."
       </p>

@@ -2,6 +2,7 @@
 import ../rules/one_match { Match }
 import ../rules/totals { totals_of }
 import ../state/matches
+import ../state/on_show
 
 pub view MatchList() {
   if matches.own.is_empty() {
@@ -12,7 +13,7 @@ pub view MatchList() {
   }
 
   <p class="hint">
-    "{matches.counted.size} of {matches.own.size} ticked. Untick a match to leave it out."
+    "{on_show.matches.size} of {matches.own.size} ticked. Untick a match to leave it out."
   </p>
   <ol>
     for listed in matches.own { <Line listed={listed}/> }

@@ -5,16 +5,17 @@ import widgets/menus
 import ../rules/one_match { Match }
 import ../state/matches
 import ../state/sorting
+import ../state/this_tab
 
 type Naming = new_match | this_match
 
 pub view MatchMenu() {
   var naming: Naming? = none
-  live title = if matches.shows_season { "Season" } else { matches.current.name }
+  live title = if this_tab.shows_season { "Season" } else { this_tab.current.name }
 
   // The sample can open behind the dialog, if another tab deletes the match that's being renamed.
   task stop_renaming {
-    run while @naming == :this_match and matches.is_sample
+    run while @naming == :this_match and this_tab.is_on_sample
 
     @naming = none
   }
@@ -28,22 +29,22 @@ pub view MatchMenu() {
   action delete() {
     skip if running
 
-    doomed = matches.current
+    doomed = this_tab.current
     if await confirm_deletion(doomed) { matches.apply_to(doomed.id, :delete) }
   }
 
   <menus.Menu id="match-menu" aria-label="Match: {@title}">
     view label() {
-      if matches.shows_season { <Icon name={icons.layers}/> }
+      if this_tab.shows_season { <Icon name={icons.layers}/> }
       <span class="name">{@title}</span><Icon name={icons.chevron_down}/>
     }
-    <menus.RadioItem checked={matches.shows_season} on.click={matches.open_season()}>
+    <menus.RadioItem checked={this_tab.shows_season} on.click={this_tab.show_season()}>
       "Season"
     </menus.RadioItem>
     <hr/>
     for listed in matches.all {
       <menus.RadioItem
-        checked={not matches.shows_season and listed.id == matches.current.id}
+        checked={not this_tab.shows_season and listed.id == this_tab.current.id}
         on.click={matches.open(listed.id)}
       >
         {listed.name}
@@ -51,12 +52,12 @@ pub view MatchMenu() {
     }
     <hr/>
     <menus.MenuItem
-      disabled={matches.shows_season or matches.is_sample}
+      disabled={this_tab.shows_season or this_tab.is_on_sample}
       on.click={@naming = :this_match}
     >
       "Rename this match"
     </menus.MenuItem>
-    <menus.MenuItem disabled={matches.shows_season} on.click={delete()}>
+    <menus.MenuItem disabled={this_tab.shows_season} on.click={delete()}>
       "Delete this match"
     </menus.MenuItem>
   </menus.Menu>
@@ -69,9 +70,9 @@ pub view MatchMenu() {
       on.close={@naming = none}
     />
     some(:this_match) => <NameDialog
-      key={matches.current.id}
+      key={this_tab.current.id}
       verb="Rename"
-      first={matches.current.name}
+      first={this_tab.current.name}
       on.name={matches.apply(:rename(value))}
       on.close={@naming = none}
     />

@@ -5,6 +5,7 @@ import ../state/peel
 import ../state/replay
 import ../state/sorting
 import ../state/team
+import ../state/this_tab
 import ./draft { Draft }
 import ./playback { Captions, Kicks }
 import ./players { Players }
@@ -38,7 +39,7 @@ pub view Pitch() {
 
 view Invitation() {
   <p class="invitation">
-    if matches.shows_season {
+    if this_tab.shows_season {
       <strong>"Nothing to count yet."</strong>
       if matches.own.is_empty() {
         "Press New match to start your first one. The sample isn’t part of your season."

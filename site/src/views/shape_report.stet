@@ -5,8 +5,9 @@ import ../rules/row { Rate, Row }
 import ../rules/shape { Shape }
 import ../rules/shape_names { name_of }
 import ../rules/trend { tallies_of }
-import ../state/matches
+import ../state/on_show
 import ../state/sorting
+import ../state/this_tab
 import ./figures { Diagram }
 import ./instances { Instances }
 import ./match_by_match { MatchByMatch }
@@ -23,7 +24,7 @@ pub fn open_report(wanted: Shape) {
 pub view ShapeReport(row: Row) {
   live rate = row.rate()
   live peers = row.rate_of_peers(sorting.combinations)
-  live tallies = if matches.shows_season { tallies_of(row.shape, matches.counted) } else { [] }
+  live tallies = if this_tab.shows_season { tallies_of(row.shape, on_show.matches) } else { [] }
 
   fn go_back() {
     position = sorting.rows.find(row)
@@ -51,7 +52,7 @@ pub view ShapeReport(row: Row) {
   }
   <p class="hint context">
     "Played in {row.possession_count().with_noun("possession", "possessions")}"
-    if matches.shows_season {
+    if this_tab.shows_season {
       " in {@tallies.count(tally => tally.rate.played > 0).with_noun("match", "matches")}"
     }
     "."
@@ -63,7 +64,7 @@ pub view ShapeReport(row: Row) {
     }
   </p>
   <Habits row={row}/>
-  if matches.shows_season { <MatchByMatch tallies={@tallies}/> }
+  if this_tab.shows_season { <MatchByMatch tallies={@tallies}/> }
   <Instances/>
 }
 

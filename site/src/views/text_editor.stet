@@ -3,11 +3,19 @@ import extra/code_view { CodeField, Mark }
 import widgets/dialog
 import ../rules/notation { BadLine }
 import ../state/matches
+import ../state/on_show
+import ../state/saving
+import ../state/this_tab
 import ./unsaved { Unsaved }
 
 pub view TextEditor(on.close) {
-  var opened = matches.current
-  var first_text = if matches.is_sample { "" } else { notation.write_lines(matches.possessions) }
+  var opened = this_tab.current
+  var first_text = if this_tab.is_on_sample {
+    ""
+  } else {
+    notation.write_lines(on_show.possessions)
+  }
+
   var text = @first_text
   var bad_line: BadLine? = none
   var marks: List<Mark> = []
@@ -32,7 +40,7 @@ pub view TextEditor(on.close) {
 
     // The warning has to be seen before another tab's work is replaced.
     was_warned = @is_outdated
-    matches.catch_up()
+    saving.catch_up()
     if @is_outdated and not was_warned { return }
 
     matches.apply_to(@opened.id, :rewrite(possessions))

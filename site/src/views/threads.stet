@@ -2,26 +2,27 @@
 import ../drawing/formation { player_radius }
 import ../drawing/sparks { passes_per_spark }
 import ../rules/web { Link }
-import ../state/matches
+import ../state/on_show
 import ../state/replay
 import ../state/spotlight
 import ../state/team
+import ../state/this_tab
 import ./figures { Arrowhead }
 
 // The floor keeps a match's first few passes from being drawn as its mightiest.
-live busiest = max(matches.links.values().max() else 0, 5)
+live busiest = max(on_show.links.values().max() else 0, 5)
 
 // A crowded web would be one bright blot, so there the middling links give way to the busiest.
-live contrast = (F64(matches.links.values().sum()) / F64(@busiest) / 16.0).clamp(1.0, 4.0)
+live contrast = (F64(on_show.links.values().sum()) / F64(@busiest) / 16.0).clamp(1.0, 4.0)
 
-pub live spark_worth = if matches.shows_season { passes_per_spark(@busiest) } else { 1 }
+pub live spark_worth = if this_tab.shows_season { passes_per_spark(@busiest) } else { 1 }
 
 fn strength(passes: Int) -> F64 { (F64(passes) / F64(@busiest)).pow(@contrast) }
 
 fn is_left_out(link: Link) -> Bool { spotlight.leaves_out([link.from, link.to]) }
 
 pub view Glow() {
-  for link, passes in matches.links key (link.from, link.to) {
+  for link, passes in on_show.links key (link.from, link.to) {
     <path
       class="halo"
       class.left-out={is_left_out(link)}
@@ -33,14 +34,14 @@ pub view Glow() {
 }
 
 pub view Threads() {
-  for link, passes in matches.links key (link.from, link.to) {
+  for link, passes in on_show.links key (link.from, link.to) {
     <Thread link={link} passes={passes}/>
   }
   if spotlight.player is not none and replay.showing is none { <Counts/> }
 }
 
 view Counts() {
-  for link, passes in matches.links key (link.from, link.to) {
+  for link, passes in on_show.links key (link.from, link.to) {
     if is_left_out(link) { continue }
     <g class="count" transform="translate({team.lineup.arc(link.from, link.to).at(0.31).svg()})">
       half_width = max(13, 3 + 5 * "{passes}".size)

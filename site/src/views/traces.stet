@@ -2,8 +2,8 @@
 import ../drawing/geometry { Arc, bend_after, pitch_bend }
 import ../drawing/trace { traces_of }
 import ../rules/row { Row }
-import ../state/matches
 import ../state/team
+import ../state/this_tab
 
 // A season's instances would make every link solid, so there the busiest is only this many deep.
 const deepest = 3
@@ -14,7 +14,7 @@ pub view Traces(row: Row) {
     .map((traced, times) => (traced, times))
     .sorted_by(((traced, _)) => traced.is_scoring)
   live busiest = max(@traces.map(((_, times)) => times).max() else 0, deepest)
-  live thinning = if matches.shows_season { F64(deepest) / F64(@busiest) } else { 1.0 }
+  live thinning = if this_tab.shows_season { F64(deepest) / F64(@busiest) } else { 1.0 }
 
   for index, (traced, times) in @traces key index {
     arc = team.lineup.arc(traced.from, traced.to)
