@@ -4,8 +4,8 @@ import ../rules/possession { Ending }
 import ../state/matches
 import ../state/team
 import ../state/this_tab
+import ./ask_before_leaving { AskBeforeLeaving }
 import ./line_field { LineField }
-import ./unsaved { Unsaved }
 
 pub view Entry() {
   var line = ""
@@ -34,7 +34,7 @@ pub view Entry() {
     Window.focus("entry")
   }
 
-  if not @line.is_blank() { <Unsaved/> }
+  if not @line.is_blank() { <AskBeforeLeaving/> }
   if this_tab.shows_season {
     <p class="panel hint waiting">
       if @line.is_blank() {

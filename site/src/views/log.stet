@@ -6,12 +6,12 @@ import ../state/history
 import ../state/matches
 import ../state/on_show
 import ../state/this_tab
+import ./ask_before_leaving { AskBeforeLeaving }
 import ./chain { Chain }
 import ./icon_button { IconButton }
 import ./line_field { LineField }
 import ./match_list { MatchList }
 import ./text_editor { TextEditor }
-import ./unsaved { Unsaved }
 
 // Undo can go from a match to the season and back, so both share its button, which keeps the focus.
 pub view LogPanel() {
@@ -99,7 +99,7 @@ view Correction(index: Int, possession: Possession, on.close) {
     on.close()
   }
 
-  if @line != notation.write(possession) { <Unsaved/> }
+  if @line != notation.write(possession) { <AskBeforeLeaving/> }
   <form on.submit={save()} on.keydown.escape={on.close()}>
     <LineField
       class="line-field"

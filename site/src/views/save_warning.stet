@@ -1,8 +1,8 @@
-import ./unsaved { Unsaved }
+import ./ask_before_leaving { AskBeforeLeaving }
 
 // Unlike Stet's own notice, this can't be dismissed, and it stays in view as the page scrolls.
 pub view SaveWarning() {
-  <Unsaved/>
+  <AskBeforeLeaving/>
   <p class="dark mistake" role="alert">
     <strong>"Not saved. "</strong>
     "Your latest changes couldn’t be saved. Keep this tab open, and free some of the browser’s"

@@ -6,7 +6,7 @@ import ../state/matches
 import ../state/on_show
 import ../state/saving
 import ../state/this_tab
-import ./unsaved { Unsaved }
+import ./ask_before_leaving { AskBeforeLeaving }
 
 pub view TextEditor(on.close) {
   var opened = this_tab.current
@@ -61,7 +61,7 @@ pub view TextEditor(on.close) {
     if may_close { await on.close() }
   }
 
-  if @is_edited { <Unsaved/> }
+  if @is_edited { <AskBeforeLeaving/> }
   <dialog.AlertDialog aria-label="Edit as text" on.close={dismiss()}>
     <form on.submit={save()}>
       <h2>
