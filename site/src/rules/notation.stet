@@ -1,12 +1,12 @@
 // Reads and writes possessions as a coach types them, such as "4 8 10 8 9 shot".
 import ./possession { Ending, Possession, Shirt }
-import ./words { is_numeral, numerals, numerals_among, words_of }
+import ./words { is_any_space, is_numeral, numerals, numerals_among, words_of }
 
 pub type Mistake =
   | no_players
   | no_ending
-  | two_lines
-  | pasted_lines
+  | hidden_line_break
+  | several_lines
   | numbered
   | timed
   | not_a_shirt(Text)
@@ -18,8 +18,8 @@ pub type Mistake =
 pub table Mistake.advice(self) -> Text {
   :no_players                  => "Start with the shirt numbers, as in 4 8 10 shot."
   :no_ending                   => "Say how it ended: shot, goal or loss."
-  :two_lines                   => "A hidden line break comes between these shirts. Retype the line."
-  :pasted_lines                => "That’s more than one line. Paste it into Edit as text."
+  :hidden_line_break           => "A hidden line break comes between these shirts. Retype the line."
+  :several_lines               => "That’s more than one line. Paste it into Edit as text."
   :numbered                    => "Leave out the line’s number. If it’s a shirt, drop the period."
   :timed                       => "Leave out times, and put spaces between shirts."
   :not_a_shirt(word)           => "Shirts go up to 99. Is a space missing in {word}?"
@@ -60,20 +60,16 @@ fn spans_lines(typed: [Char]) -> Bool {
   typed[first..last].any(is_line_break)
 }
 
-// A one-line field drops a line break or turns it into a space, so `parse` would never see it.
-// `before` and `after` are what the field keeps on each side of the new text.
+// A one-line field drops a line break or turns it into a space, so `parse` would never see it. The
+// new text may be pasted, dropped, inserted or composed, and `before` and `after` are what the
+// field keeps on each side of it.
 pub fn mistake_in_insertion(before: Str, inserted: Str, after: Str) -> Mistake? {
   claim (result is none) == is_on_one_line(
     before.chars.remaining() + inserted.chars.remaining() + after.chars.remaining()
   )
 
   typed = before.char_list() + inserted.char_list() + after.char_list()
-  if spans_lines(typed) { :pasted_lines } else { none }
-}
-
-// Unicode doesn't count the two that have no width.
-fn is_any_space(character: Char) -> Bool {
-  character.is_space() or character is '\u{200b}' | '\u{feff}'
+  if spans_lines(typed) { :several_lines } else { none }
 }
 
 // A period and a space follow some number, and no other number has ended before it.
@@ -163,7 +159,7 @@ pub fn parse(line: Str, pressed: Ending? = none) -> Possession fails Mistake {
       and is_well_formed(words_of(line), pressed))
 
   if is_numbered(line.char_list()) { fail Mistake.numbered }
-  if spans_lines(line.char_list()) { fail Mistake.two_lines }
+  if spans_lines(line.char_list()) { fail Mistake.hidden_line_break }
   if has_time(line.char_list()) { fail Mistake.timed }
 
   var shirts = List<Shirt>(), ending: Ending? = none

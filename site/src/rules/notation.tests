@@ -34,14 +34,18 @@ test "no kind of line break is read as a pass from one line to the next" {
   line_break = each("\r", "\u{b}", "\u{c}", "\u{85}", "\u{2028}", "\u{2029}")
   expect parse_lines("1 2 s\n4 8{line_break}9 10 s") fails BadLine {
     number: 2,
-    mistake: :two_lines,
+    mistake: :hidden_line_break,
   }
 
-  expect parse_lines("4 8 s{line_break}9 10 s") fails BadLine { number: 1, mistake: :two_lines }
+  expect parse_lines("4 8 s{line_break}9 10 s") fails BadLine {
+    number: 1,
+    mistake: :hidden_line_break,
+  }
+
   expect write_lines(parse_lines("{line_break}4 8 s{line_break}\n9 g")) == "4 8 shot\n9 goal"
 }
 
-expect parse("4 8\n9 10 shot") fails Mistake.two_lines
+expect parse("4 8\n9 10 shot") fails Mistake.hidden_line_break
 
 test "what's written reads back the same" (plays: List<Play>) {
   possessions = possessions_from(plays)

@@ -1,8 +1,23 @@
 // Cuts a typed line into its numbers and words.
 
-fn is_separator(character: Char) -> Bool {
-  character.is_space() or character is ',' | '.' | '-' | '–' | '—' | '>' | '→' | '\u{a0}'
+// What can stand between words. Unicode's spaces include the no-break ones, but not the two that
+// have no width.
+type Gap = space | zero_width_space | punctuation
+
+fn gap_of(character: Char) -> Gap? {
+  match character {
+    '\u{200b}' | '\u{feff}' => :zero_width_space
+    ',' | '.' | '-' | '–' | '—' | '>' | '→' => :punctuation
+    else => if character.is_space() { :space } else { none }
+  }
 }
+
+pub fn is_any_space(character: Char) -> Bool {
+  gap_of(character) is some(:space | :zero_width_space)
+}
+
+// A space that can't be seen doesn't part two shirts, so a line that has one there is refused.
+fn is_separator(character: Char) -> Bool { gap_of(character) is some(:space | :punctuation) }
 
 // The numbers that were typed: each unbroken run of digits, whatever lies between them.
 pub spec fn numerals(typed: [Char]) -> List<List<u8>> {

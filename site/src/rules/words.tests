@@ -1,6 +1,7 @@
 expect words_of(" 04>8 → 10Shot. ") == ["04", "8", "10", "Shot"]
 expect words_of("Zoë7é") == ["Zoë", "7", "é"]
 expect words_of(" , ").is_empty()
+expect words_of("4\u{200b}8\u{feff}") == ["4", "\u{200b}", "8", "\u{feff}"]
 
 const separators = " \t\u{a0}\u{2009},.-–—>→"
 
