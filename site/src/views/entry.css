@@ -26,7 +26,7 @@ label {
   color: var(--shot);
 }
 
-.hint {
+.hint, .advice {
   min-height: 2lh;
 }
 

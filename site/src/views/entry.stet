@@ -1,31 +1,25 @@
 // The field where the coach types a possession.
-import ../rules/notation { Mistake }
+import ../rules/notation
 import ../rules/possession { Ending }
 import ../state/matches
 import ../state/team
 import ../state/this_tab
 import ./ask_before_leaving { AskBeforeLeaving }
-import ./line_field { LineField }
+import ./line_field { Advice, LineField, TypedLine }
 
 pub view Entry() {
-  var line = ""
-  var mistake: Mistake? = none
+  var line = TypedLine {}
 
   task sketch {
-    restart on @line, this_tab.shows_season
+    restart on @line.text, this_tab.shows_season
 
-    team.sketch(if this_tab.shows_season { [] } else { notation.shirts_so_far(@line) })
+    team.sketch(if this_tab.shows_season { [] } else { notation.shirts_so_far(@line.text) })
   }
 
   fn add(ending: Ending?) {
-    possession = notation.parse(@line, pressed: ending) catch refusal {
-      @mistake = refusal
-      return
-    }
-
+    possession = @line.read(pressed: ending) else return
     matches.apply(:add(possession))
-    @line = ""
-    @mistake = none
+    @line = TypedLine {}
   }
 
   // The second half of a double click would only complain that the field is empty.
@@ -34,13 +28,13 @@ pub view Entry() {
     Window.focus("entry")
   }
 
-  if not @line.is_blank() { <AskBeforeLeaving/> }
+  if not @line.text.is_blank() { <AskBeforeLeaving/> }
   if this_tab.shows_season {
     <p class="panel hint waiting">
-      if @line.is_blank() {
+      if @line.text.is_blank() {
         "To add or change possessions, open a match."
       } else {
-        "“{@line.trim()}” will wait until you open a match."
+        "“{@line.text.trim()}” will wait until you open a match."
       }
     </p>
     return
@@ -54,9 +48,8 @@ pub view Entry() {
       autocapitalize="none"
       spellcheck="false"
       aria-describedby="entry-hint"
-      aria-invalid={@mistake is not none}
+      aria-invalid={@line.mistake is not none}
       line={edit @line}
-      mistake={edit @mistake}
     />
     <div class="endings">
       for ending in Ending.all {
@@ -69,9 +62,8 @@ pub view Entry() {
         </button>
       }
     </div>
-    if @mistake is some(mistake) {
-      <p id="entry-hint" class="hint mistake" role="alert">{mistake.advice()}</p>
-    } else {
+    <Advice id="entry-hint" class="advice" line={@line}/>
+    if @line.mistake is none {
       <p id="entry-hint" class="hint">
         "Type the shirt numbers in order, then pick the ending. Or end with s, g or l, and press Enter."
       </p>

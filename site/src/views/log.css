@@ -43,7 +43,7 @@ form {
   gap: 0.25rem;
 }
 
-form p {
+.advice {
   flex-basis: 100%;
 }
 

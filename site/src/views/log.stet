@@ -1,6 +1,6 @@
 // Lists the match's possessions, newest first, to be corrected or removed, or the season's matches.
 import icons
-import ../rules/notation { Mistake }
+import ../rules/notation
 import ../rules/possession { Possession }
 import ../state/history
 import ../state/matches
@@ -9,7 +9,7 @@ import ../state/this_tab
 import ./ask_before_leaving { AskBeforeLeaving }
 import ./chain { Chain }
 import ./icon_button { IconButton }
-import ./line_field { LineField }
+import ./line_field { Advice, LineField, TypedLine }
 import ./match_list { MatchList }
 import ./text_editor { TextEditor }
 
@@ -86,28 +86,17 @@ view Line(index: Int, possession: Possession) {
 }
 
 view Correction(index: Int, possession: Possession, on.close) {
-  var line = notation.write(possession)
-  var mistake: Mistake? = none
+  var line = TypedLine { text: notation.write(possession) }
 
   fn save() {
-    corrected = notation.parse(@line) catch refusal {
-      @mistake = refusal
-      return
-    }
-
+    corrected = @line.read() else return
     matches.apply(:correct(index, possession, corrected))
     on.close()
   }
 
-  if @line != notation.write(possession) { <AskBeforeLeaving/> }
+  if @line.text != notation.write(possession) { <AskBeforeLeaving/> }
   <form on.submit={save()} on.keydown.escape={on.close()}>
-    <LineField
-      class="line-field"
-      aria-label="Possession {index + 1}"
-      autofocus
-      line={edit @line}
-      mistake={edit @mistake}
-    />
+    <LineField class="line-field" aria-label="Possession {index + 1}" autofocus line={edit @line}/>
     <IconButton type="submit" label="Save possession {index + 1}" icon={icons.check}/>
     <IconButton
       type="button"
@@ -115,8 +104,6 @@ view Correction(index: Int, possession: Possession, on.close) {
       icon={icons.undo_2}
       on.click={on.close()}
     />
-    if @mistake is some(mistake) {
-      <p class="hint mistake" role="alert">{mistake.advice()}</p>
-    }
+    <Advice class="advice" line={@line}/>
   </form>
 }
