@@ -1,6 +1,7 @@
 // Sorts combinations into a row for each shape that recurs, and counts the shots that followed.
 import ./combination { Combination }
 import ./possession { Shirt }
+import ./rounding { nearest_whole }
 import ./shape { Shape, shape_of }
 
 pub data Row { shape: Shape, instances: List<Combination> }
@@ -62,7 +63,7 @@ pub fn Rate.percent(self) -> Int {
 
   if @shots == 0 { return 0 }
   if @shots == @played { return 100 }
-  ((200 * @shots + @played) / (2 * @played)).clamp(1, 99)
+  nearest_whole(100 * @shots, @played).clamp(1, 99)
 }
 
 pub fn Row.rate(self) -> Rate {

@@ -1,5 +1,6 @@
 // Picks the signature move: the shape that brings the ball back, and does most to make shots.
 import ./combination { Combination }
+import ./rounding { nearest_whole }
 import ./row { Rate, Row, is_peer }
 
 // A row, and the other shapes with as many passes, which it's measured against.
@@ -37,6 +38,17 @@ pub fn Contender.extra_shots(self) -> Fraction {
   own = @row.rate()
   if @peers.played == 0 { return Fraction { over: own.shots, under: 1 } }
   Fraction { over: own.shots * @peers.played - own.played * @peers.shots, under: @peers.played }
+}
+
+// They're rounded to a tenth, unless they're whole, and a lead is never shown as none.
+pub fn spell_extra_shots(extra: Fraction) -> Text {
+  if extra.over % extra.under == 0 {
+    return (extra.over / extra.under).with_noun("extra shot", "extra shots")
+  }
+
+  if 10 * extra.over < extra.under { return "less than 0.1 extra shots" }
+  tenths = nearest_whole(10 * extra.over, extra.under)
+  "{tenths / 10}.{tenths % 10} extra shots"
 }
 
 spec fn qualifies(it: Contender) -> Bool { it.row.shape.comes_back() and scaled_extra(it) > 0 }

@@ -61,3 +61,16 @@ test "and then to the shape that was played first, even within one possession" {
   expect outcome(triangle + release) == "ABCA played_first ABAC"
   expect outcome("1 2 3 4 l\n1 2 3 1 3 l\n9 4 8 4 s\n1 2 3 1 s") == "ABCA played_first ABCB"
 }
+
+test "extra shots are spelled whole, or to the nearest tenth with a half going up" {
+  (over, under, spelled) = each(
+    (3, 3, "1 extra shot"),
+    (6, 3, "2 extra shots"),
+    (1, 3, "0.3 extra shots"),
+    (1, 4, "0.3 extra shots"),
+    (199, 100, "2.0 extra shots"),
+    (1, 10, "0.1 extra shots"),
+    (1, 11, "less than 0.1 extra shots"),
+  )
+  expect spell_extra_shots(Fraction { over, under }) == spelled
+}

@@ -2,6 +2,7 @@
 import ./combination { find_all, times_among, times_in }
 import ./one_match { Match }
 import ./possession { Possession }
+import ./rounding { nearest_whole }
 import ./row { Rate, rate_of }
 import ./shape { Shape }
 import ./totals { totals_of }
@@ -49,7 +50,7 @@ pub fn Tally.per_100_passes(self) -> Int? {
   }
 
   if @passes <= 0 { return none }
-  (200 * @rate.played + @passes) / (2 * @passes)
+  nearest_whole(100 * @rate.played, @passes)
 }
 
 test "the times played per 100 passes go to the nearest whole number, and a half goes up" {

@@ -1,7 +1,7 @@
 // The one finding that's offered before the web is sorted.
 import icons { Icon }
 import ../rules/shape_names { name_of }
-import ../rules/signature { Contender, Edge, Fraction, measure, runner_up, signature }
+import ../rules/signature { Contender, Edge, measure, runner_up, signature, spell_extra_shots }
 import ../state/sorting
 import ./figures { Diagram }
 import ./shape_report { open_report }
@@ -48,16 +48,6 @@ view Card(winner: Contender, reason: Str) {
       </button>
     </div>
   </article>
-}
-
-fn spell_extra_shots(extra: Fraction) -> Text {
-  if extra.over % extra.under == 0 {
-    return (extra.over / extra.under).with_noun("extra shot", "extra shots")
-  }
-
-  if 10 * extra.over < extra.under { return "less than 0.1 extra shots" }
-  tenths = (20 * extra.over + extra.under) / (2 * extra.under)
-  "{tenths / 10}.{tenths % 10} extra shots"
 }
 
 fn why_it_won(winner: Contender, contenders: [Contender]) -> Text {

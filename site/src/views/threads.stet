@@ -1,6 +1,7 @@
 // Draws each directed link as a thread, which is thicker and brighter the more it was played.
 import ../drawing/formation { player_radius }
 import ../drawing/sparks { passes_per_spark }
+import ../rules/rounding { nearest_whole }
 import ../rules/web { Link }
 import ../state/on_show
 import ../state/replay
@@ -54,7 +55,7 @@ view Counts() {
 view Thread(link: Link, passes: Int) {
   live arc = team.lineup.arc(link.from, link.to)
   live weight = strength(passes)
-  live spark_count = (passes + @spark_worth / 2) / @spark_worth
+  live spark_count = nearest_whole(passes, @spark_worth)
 
   <g
     class="thread"
