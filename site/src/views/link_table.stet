@@ -5,7 +5,6 @@ import ../rules/possession { Shirt }
 import ../state/on_show
 import ../state/spotlight
 import ../state/this_tab
-import ./threads
 
 data Line { from: Shirt, to: Shirt, passes: Int }
 Line is fields.Fields
@@ -15,7 +14,6 @@ pub view LinkTable() {
     .map((link, passes) => Line { from: link.from, to: link.to, passes })
     .filter(line => not spotlight.leaves_out([line.from, line.to]))
     .sorted_by(line => (line.from, line.to))
-  live busiest = on_show.links.values().max() else 1
   live columns = [
     data_table.column("from", "From", width: 84),
     data_table.column("to", "To", width: 72),
@@ -42,7 +40,7 @@ pub view LinkTable() {
   </header>
   <p class="hint">
     "Each spark in the web is "
-    if threads.spark_worth == 1 { "one pass" } else { "about {threads.spark_worth} passes" }
+    if on_show.spark_worth == 1 { "one pass" } else { "about {on_show.spark_worth} passes" }
     ". Choose a player to see just theirs"
     if this_tab.shows_season { "." } else { ", or drag them to where they really play." }
   </p>
@@ -50,7 +48,7 @@ pub view LinkTable() {
     view cell(line, field) {
       if field == "passes" {
         <span class="passes">
-          <span class="thread-bar" style.width="{80 * line.passes / @busiest}%"></span>
+          <span class="thread-bar" style.width="{80 * line.passes / on_show.busiest}%"></span>
           "{line.passes}"
         </span>
       } else {

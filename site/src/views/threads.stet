@@ -1,24 +1,21 @@
 // Draws each directed link as a thread, which is thicker and brighter the more it was played.
 import ../drawing/formation { player_radius }
-import ../drawing/sparks { passes_per_spark }
 import ../rules/rounding { nearest_whole }
 import ../rules/web { Link }
 import ../state/on_show
 import ../state/replay
 import ../state/spotlight
 import ../state/team
-import ../state/this_tab
 import ./figures { Arrowhead }
 
-// The floor keeps a match's first few passes from being drawn as its mightiest.
-live busiest = max(on_show.links.values().max() else 0, 5)
+// A link with this many passes is drawn at full strength. The floor keeps a match's first few from
+// being drawn as its mightiest.
+live full_strength = max(on_show.busiest, 5)
 
 // A crowded web would be one bright blot, so there the middling links give way to the busiest.
-live contrast = (F64(on_show.links.values().sum()) / F64(@busiest) / 16.0).clamp(1.0, 4.0)
+live contrast = (F64(on_show.links.values().sum()) / F64(@full_strength) / 16.0).clamp(1.0, 4.0)
 
-pub live spark_worth = if this_tab.shows_season { passes_per_spark(@busiest) } else { 1 }
-
-fn strength(passes: Int) -> F64 { (F64(passes) / F64(@busiest)).pow(@contrast) }
+fn strength(passes: Int) -> F64 { (F64(passes) / F64(@full_strength)).pow(@contrast) }
 
 fn is_left_out(link: Link) -> Bool { spotlight.leaves_out([link.from, link.to]) }
 
@@ -55,7 +52,7 @@ view Counts() {
 view Thread(link: Link, passes: Int) {
   live arc = team.lineup.arc(link.from, link.to)
   live weight = strength(passes)
-  live spark_count = nearest_whole(passes, @spark_worth)
+  live spark_count = nearest_whole(passes, on_show.spark_worth)
 
   <g
     class="thread"

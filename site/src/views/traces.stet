@@ -13,8 +13,8 @@ pub view Traces(row: Row) {
   live traces = traces_of(row.instances)
     .map((traced, times) => (traced, times))
     .sorted_by(((traced, _)) => traced.is_scoring)
-  live busiest = max(@traces.map(((_, times)) => times).max() else 0, deepest)
-  live thinning = if this_tab.shows_season { F64(deepest) / F64(@busiest) } else { 1.0 }
+  live most_layers = max(@traces.map(((_, times)) => times).max() else 0, deepest)
+  live thinning = if this_tab.shows_season { F64(deepest) / F64(@most_layers) } else { 1.0 }
 
   for index, (traced, times) in @traces key index {
     arc = team.lineup.arc(traced.from, traced.to)
