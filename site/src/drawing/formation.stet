@@ -80,20 +80,27 @@ fn is_clear(spot: Point, taken: [Point], gap: F64) -> Bool {
   taken.all(other => other.distance(spot) >= gap)
 }
 
-// Of the 4,560 spots that this tries, a player rules out under 90, so there's room for at least
-// 50 players. If there's none, it gives `own`.
+// Free spots are looked for on a grid with this much between its lines.
+const grid_step = 10
+
+// It's worth walking this much further to keep each disc out of the other's reach.
+const worthwhile_detour = 40.0
+
+// The grid has 60 spots across and 76 down, which is 4,560. A player rules out those within
+// `elbow_room`, a circle with a radius of 5 steps. That holds about 79, and always under 90, so 50
+// players can't rule them all out. If there's no free spot, this gives `own`.
 fn free_spot_near(own: Point, taken: [Point]) -> Point {
   if is_clear(own, taken, 2.0 * player_radius) { return own }
 
   var best = own, least_cost = pitch_width + pitch_height
-  for y in margin..=most_down by 10 {
-    for x in margin..=most_across by 10 {
+  for y in margin..=most_down by grid_step {
+    for x in margin..=most_across by grid_step {
       spot = Point(F64(x), F64(y))
       walk = own.distance(spot)
       if walk >= least_cost or not is_clear(spot, taken, elbow_room) { continue }
 
-      // It's worth a few more steps to keep each disc out of the other's reach.
-      cost = if is_clear(spot, taken, player_radius + reach_radius) { walk } else { walk + 40.0 }
+      is_out_of_reach = is_clear(spot, taken, player_radius + reach_radius)
+      cost = if is_out_of_reach { walk } else { walk + worthwhile_detour }
       if cost < least_cost { (best, least_cost) = (spot, cost) }
     }
   }
