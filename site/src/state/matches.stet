@@ -26,7 +26,7 @@ pub fn nudge(placement: Placement) {
 }
 
 pub fn apply_to(id: Int, change: Change, run: Run? = none) {
-  // The season is only for looking. Arrow keys on a player are all that gets this far.
+  // The season is only for looking. Only moving a player gets this far.
   if this_tab.shows_season and change is not :start(_) { return }
 
   // A new match takes its layout from this tab's, and Undo comes back to this tab's.

@@ -8,7 +8,7 @@ import ../state/team
 import ../state/this_tab
 import ./draft { Draft }
 import ./playback { Captions, Kicks }
-import ./players { Players }
+import ./players { Players, follow_pointer }
 import ./threads { Glow, Threads }
 import ./traces { Traces }
 
@@ -18,7 +18,7 @@ pub view Pitch() {
   // A ghost of the web stays after the peel, and fades further to make way for a shape.
   live fading = if @traced is none { 0.65 } else { 0.88 }
 
-  <div id="pitch" on.pointermove={team.drag(event, pitch_width / event.width)}>
+  <div id="pitch" on.pointermove={follow_pointer(event, pitch_width / event.width)}>
     <Layer aria-hidden="true"><Markings/></Layer>
     <Layer class="glow" style.opacity={1.0 - peel.progress} aria-hidden="true"><Glow/></Layer>
     <Layer style.opacity={1.0 - @fading * peel.progress} role="img" aria-label="The passing web">

@@ -1,7 +1,9 @@
 // The players, who can be chosen for the spotlight, and moved by dragging or the arrow keys.
 import ../drawing/formation { player_radius, reach_radius }
 import ../drawing/geometry { Point }
+import ../drawing/gesture { Grip, Origin }
 import ../rules/possession { Shirt }
+import ../state/handling
 import ../state/spotlight
 import ../state/team
 
@@ -13,6 +15,13 @@ table step_for(key: Str) -> (F64, F64)? {
   else         => none
 }
 
+fn on_screen(event: PointerEvent) -> Point { Point(event.client_x, event.client_y) }
+
+// `scale` is the number of the pitch's units in a pixel.
+pub fn follow_pointer(event: PointerEvent, scale: F64) {
+  handling.hear(:move(event.id, Point(event.dx * scale, event.dy * scale), on_screen(event)))
+}
+
 pub view Players() {
   for shirt, spot in team.lineup.spots key shirt { <Player shirt={shirt} spot={spot}/> }
 }
@@ -22,12 +31,18 @@ view Player(shirt: Shirt, spot: Point) {
     if step_for(event.key) is some((across, down)) {
       team.nudge(shirt, across, down)
     } else if event.key is "Enter" | " " {
-      spotlight.toggle(shirt)
+      handling.hear(:key(shirt))
     } else {
       return
     }
 
     event.prevent_default()
+  }
+
+  fn pick_up(event: PointerEvent) {
+    now = team.lineup.spot(shirt)
+    origin = if event.touch { Origin.finger(on_screen(event)) } else { Origin.mouse(now) }
+    handling.hear(:press(Grip { shirt, pointer: event.id, origin, now }))
   }
 
   // The empty on.pointermove captures the pointer. Its moves bubble to the pitch, which knows the
@@ -39,12 +54,12 @@ view Player(shirt: Shirt, spot: Point) {
     aria-label="Player {shirt}"
     aria-pressed={spotlight.player == shirt}
     transform="translate({spot.svg()})"
-    on.click={team.click(shirt, event.click_count)}
+    on.click={handling.hear(:click(shirt, event.click_count))}
     on.keydown={press(event)}
-    on.pointerdown={if event.button == 0 { team.pick_up(shirt, event) }}
+    on.pointerdown={if event.button == 0 { pick_up(event) }}
     on.pointermove={}
-    on.pointerup={team.put_down(event.id)}
-    on.pointercancel={team.let_go()}
+    on.pointerup={handling.hear(:lift(event.id))}
+    on.pointercancel={handling.hear(:cancel)}
   >
     <circle class="reach" r={reach_radius}/>
     <circle class="disc" r={player_radius}/>
