@@ -1,6 +1,6 @@
 import test_tabs { css, open_tab, role }
 import ./helpers {
-  drop_text, enter, logged, open_season, open_sorted, open_with, possession_fields, totals,
+  drop_text, enter, logged, open_season, open_sorted, open_with, possession_fields, sparks, totals,
 }
 
 with test_tabs
@@ -9,6 +9,37 @@ test "the first visit shows the sample's web" {
   tab = open_tab("/")
   expect tab.texts(css(".total dd")) == ["32", "116", "13", "3"]
   expect tab.count(css(".player")) == 11
+}
+
+test "the match in README.md shows what it says there" {
+  set_time_limit(120s)
+  tab = open_tab("/")
+  tab.set_reduced_motion(true)
+  tab.click("New match")
+  tab.type("Name of the match", "Rovers")
+  tab.click("Start")
+  for line in ["4 8 4 loss", "6 8 10 6 shot", "7 9 7 loss", "2 3 5 2 goal", "4 8 9 10 loss"] {
+    enter(tab, line)
+  }
+
+  expect totals(tab) == "5 13 2 1" and sparks(tab, "4>8") == "2" and sparks(tab, "8>4") == "1"
+  tab.click("Sort into shapes")
+  expect tab.texts(css(".shape .title")) == [
+    "Triangle ×2 shot followed 100%",
+    "Return pass ×2 shot followed 0%",
+    "Relay ×6 shot followed 67%",
+  ]
+
+  tab.click("Replay Triangle")
+  expect tab.is_visible("A shot followed 2 of 2 times")
+  expect tab.texts(css(".instance .chain")) == ["6 8 10 6 shot", "2 3 5 2 goal"]
+  for button in ["All shapes", "Weave back into the web"] { tab.click(button) }
+  expect tab.texts(css(".signature h2")) == ["Signature move Triangle"]
+  expect tab.has_text(
+    css(".signature p"),
+    "A shot followed 2 of 2 times, or 100%, against 0% for other 3-pass shapes."
+      + " That’s 2 extra shots, beyond what their rate would give.",
+  )
 }
 
 test "a save that breaks a rule is set aside, and not lost" {
